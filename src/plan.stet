@@ -1,0 +1,62 @@
+// A timing plan for one junction. Only this module can make one, so every plan in the program fills
+// its cycle and respects its minimums.
+
+pub type Seconds = Int where 0 <= it <= 86_400
+
+// The three lists have an item for each phase. A gap is the safety time that follows a green.
+pub type Plan {
+  pub readonly cycle: Seconds,
+  pub readonly greens: List<Seconds>,
+  pub readonly minimums: List<Seconds>,
+  pub readonly gaps: List<Seconds>,
+}
+  claim @minimums.size == @greens.size and @gaps.size == @greens.size
+  claim @greens.sum() + @gaps.sum() == @cycle
+  claim every phase in 0..@greens.size { @greens[phase] >= @minimums[phase] }
+
+pub type PlanError = below_minimum(phase: Size) | wrong_total(total: Int)
+
+pub fn Plan.new(cycle: Seconds, greens: [Seconds], minimums: [Seconds], gaps: [Seconds]) -> Plan {
+  require minimums.size == greens.size and gaps.size == greens.size
+  claim succeeds
+    == (greens.sum() + gaps.sum() == cycle
+      and every phase in 0..greens.size { greens[phase] >= minimums[phase] })
+  claim if succeeds {
+    result.cycle == cycle
+      and result.greens == greens
+      and result.minimums == minimums
+      and result.gaps == gaps
+  }
+
+  for phase, green in greens {
+    if green < minimums[phase] { fail PlanError.below_minimum(phase) }
+  }
+
+  total = greens.sum(green => Int(green)) + gaps.sum(gap => Int(gap))
+  if total != cycle { fail PlanError.wrong_total(total) }
+  Plan { cycle, greens, minimums, gaps }
+}
+
+pub fn Plan.phase_count(self) -> Size { @greens.size }
+
+// Returns how much green a phase could give away.
+pub fn Plan.spare(self, phase: Size) -> Int { @greens[phase] - @minimums[phase] }
+
+// Moves `step` seconds of green from one phase to another, or as many as the first can spare.
+pub fn Plan.shifted(self, from: Size, to: Size, step: Size) -> Plan {
+  require from < @greens.size and to < @greens.size and from != to
+  claim result.cycle == @cycle and result.minimums == @minimums and result.gaps == @gaps
+  claim result.greens[to] == @greens[to] + min(step, @greens[from] - @minimums[from])
+  claim every phase in 0..@greens.size {
+    phase == from or phase == to or result.greens[phase] == @greens[phase]
+  }
+
+  seconds = min(step, @spare(from))
+  var greens = @greens
+  greens[from] -= seconds
+  greens[to] += seconds
+  Plan { ..self, greens }
+}
+
+// Returns the greens as in "30/12/18".
+pub fn Plan.label(self) -> Text { @greens.map(green => "{green}").join("/") }
