@@ -1,0 +1,99 @@
+import ./history { Budget, Outcome, Score, Trial }
+
+// Cars use phases 0 to 2, and queue without end below 20, 8 and 12 seconds. People cross in
+// phase 3.
+fn busy_junction(greens: [Seconds]) -> Outcome {
+  var delay = 0
+  for phase, needed in [20, 8, 12] {
+    if greens[phase] <= needed { return :refused("over capacity") }
+    delay += 10_000 * needed / (greens[phase] - needed)
+  }
+
+  wait = (100 - greens[3]).pow(2)
+  :scored(Score { vehicle_delay: Figure.units(delay), pedestrian_wait: Figure.units(wait) })
+}
+
+fn starting_at(greens: [Seconds]) -> Plan { Plan(100, greens, [7, 7, 7, 7], [5, 5, 5, 5]) }
+
+fn searched(start: Plan, budget: Budget, model: fn([Seconds]) -> Outcome) -> History {
+  var history = History(budget), search = Search(start)
+  _ = history.record(Trial { plan: start, outcome: model(start.greens) })
+  while history.can_afford_trial() and search.propose(history) is some(proposal) {
+    expect not history.trials.any(trial => trial.plan == proposal.plan)
+    trial = Trial { plan: proposal.plan, outcome: model(proposal.plan.greens) }
+    search.learn(proposal, history.record(trial))
+  }
+
+  history
+}
+
+// Tries all of the busy junction's plans. The wait depends on the last green alone.
+fn true_front() -> List<Score> {
+  var front = List<Score>()
+  for walk in 7..=59 {
+    var scores = List<Score>()
+    for a in 7..=(66 - walk) {
+      for b in 7..=(73 - walk - a) {
+        if busy_junction([a, b, 80 - walk - a - b, walk]) is :scored(score) { scores.push(score) }
+      }
+    }
+
+    if scores.min_by(score => score.vehicle_delay) is some(best) { front.push(best) }
+  }
+
+  front
+}
+
+// Returns the size of the move that leads to this trial from the nearest earlier one.
+fn seconds_moved(trials: [Trial], index: Size) -> Int {
+  greens = trials[index].plan.greens
+  distances = trials[..index].map(earlier => {
+    [0, 1, 2, 3].sum(phase => max(greens[phase] - earlier.plan.greens[phase], 0))
+  })
+
+  distances.min() else panic("the first trial isn't a move")
+}
+
+test "the first step suits the spare green" {
+  expect step_sizes(starting_at([30, 15, 20, 15])) == [8, 4, 2, 1]
+  expect step_sizes(Plan(20, [5, 5], [5, 4], [5, 5])) == [1]
+}
+
+test "the search starts with large moves and ends with single seconds" {
+  trials = searched(starting_at([30, 15, 20, 15]), 80, busy_junction).trials
+  expect seconds_moved(trials, 1) == 8
+  expect seconds_moved(trials, trials.size - 1) == 1
+}
+
+test "with budget to spare, it finds the true front and stops early" {
+  start = starting_at(each([30, 15, 20, 15], [7, 7, 7, 59], [59, 7, 7, 7]))
+  history = searched(start, 5_000, busy_junction)
+  expect history.front.map(best => best.score) == true_front()
+  expect history.trials.size < 1_500
+}
+
+// Returns the area that the scores dominate, up to a delay of 200,000 and a wait of 9,000.
+fn area_covered(front: [Score]) -> Int {
+  var area = 0, ceiling = 9_000
+  for score in front {
+    area += max(200_000 - score.vehicle_delay.units, 0) * (ceiling - score.pedestrian_wait.units)
+    ceiling = score.pedestrian_wait.units
+  }
+
+  area
+}
+
+test "150 trials, out of 26,235 plans, cover nine tenths of what the true front does" {
+  found = searched(starting_at([30, 15, 20, 15]), 150, busy_junction).front
+  expect area_covered(found.map(best => best.score)) * 10 >= area_covered(true_front()) * 9
+}
+
+test "if the model refuses everything, each plan is tried once" {
+  history = searched(Plan(12, [2, 2, 5], [1, 1, 1], [1, 1, 1]), 1_000, _ => :refused("no"))
+  expect history.trials.size == 28
+}
+
+test "with no spare green or only one phase, there's nothing to try" {
+  start = each(Plan(20, [5, 5], [5, 5], [5, 5]), Plan(20, [15], [5], [5]))
+  expect searched(start, 100, _ => :refused("no")).trials.size == 1
+}
