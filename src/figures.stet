@@ -1,0 +1,79 @@
+// Finds the figures in the model's report. A pattern is some words from one of its lines, with # in
+// place of the figure and * for any other word, as in "NORTH ARM * #" or "MEAN DELAY = #s".
+import ./history { Figure }
+
+pub type Pattern = Text where it.count("#") == 1, "needs exactly one #, in place of the figure"
+
+pub type FigureError = missing(Pattern) | repeated(Pattern) | too_large
+
+FigureError is Shown {
+  fn text(self) -> Text {
+    match self {
+      :missing(pattern) => "the reply has no figure that matches \"{pattern}\""
+      :repeated(pattern) => "the reply has several figures that match \"{pattern}\""
+      :too_large => "the reply's figures are too large to add up"
+    }
+  }
+}
+
+// Adds up one figure for each pattern, such as the queue on each arm.
+pub fn total(reply: Str, patterns: [Pattern]) -> Figure {
+  var sum: Figure = 0
+  for pattern in patterns {
+    sum = sum.checked_add(only_match(reply, pattern)) else fail FigureError.too_large
+  }
+
+  sum
+}
+
+fn only_match(reply: Str, pattern: Pattern) -> Figure {
+  wanted = words_of(pattern)
+  var found: Figure? = none
+  for line in reply.lines() {
+    words = words_of(line)
+    for start in 0..=(words.size - wanted.size) {
+      figure = figure_in(words[start..start + wanted.size], wanted) else continue
+      if found is not none { fail FigureError.repeated(pattern) }
+      found = figure
+    }
+  }
+
+  found else fail FigureError.missing(pattern)
+}
+
+// Returns none unless the words match the pattern's.
+fn figure_in(words: [Text], wanted: [Text]) -> Figure? {
+  var figure: Figure? = none
+  for index, word in words {
+    if wanted[index].cut('#') is (prefix, some(suffix)) {
+      figure = try parse_figure(try (try word.strip_prefix(prefix)).strip_suffix(suffix))
+    } else if wanted[index] != "*" and wanted[index] != word {
+      return none
+    }
+  }
+
+  figure
+}
+
+// In a fixed-width report, a wide figure touches its label, so = and : separate words too. A time
+// such as 1:30 stays whole, or it would be read as 1.
+fn words_of(line: Str) -> List<Text> {
+  var spaced = copy line.bytes
+  for index, byte in line.bytes {
+    is_in_time = index > 0
+      and line[index - 1].is_digit()
+      and line.get(index + 1) is some(next)
+      and next.is_digit()
+    if byte == '=' or (byte == ':' and not is_in_time) { spaced[index] = ' ' }
+  }
+
+  spaced.words().map(word => word.utf8_lossy())
+}
+
+// Accepts Fortran's forms too, such as .5, 12. and 0.125D+02. A negative number isn't a figure: old
+// models print one to say that they have no answer, and it would beat every real plan.
+fn parse_figure(word: Str) -> Figure? {
+  number = try word.replace("D", "E").to_float()
+  if number < 0.0 { return none }
+  Figure.read(word) else Figure.from_float(number, :half_even)
+}

@@ -1,0 +1,35 @@
+const report = """
+  VEHICLE DELAY REPORT
+  ARM        FLOW   QUEUE
+  ARM 1       600    12.3
+  ARM 10      250     0.1
+  VEHICLE DELAY =  9.25 S/VEH   WAIT:31.5s
+  """
+
+expect total(report, ["VEHICLE DELAY #"]) == 9.25
+expect total(report, ["VEHICLE  DELAY=# S/VEH"]) == 9.25
+expect total(report, ["WAIT: #s"]) == 31.5
+expect total(report, ["ARM 1 * #", "ARM 10 * #"]) == 12.4
+expect total(report, ["ARM * * #"]) fails :repeated(_)
+expect total(report, ["ARM 2 * #"]) fails :missing(_)
+expect total(report, ["QUEUE * #"]) fails :missing(_)  // A pattern doesn't span lines.
+expect total("A 9e9 B 9e9", ["A #", "B #"]) fails :too_large
+
+test "a figure may be written as Fortran does" {
+  expect total("DELAY {each("12.5", "+12.50", "0.125E+02", ".125D+02", "125.e-1")}", ["DELAY #"])
+    == 12.5
+}
+
+test "nothing else is taken for a figure" {
+  word = each("*****", "NaN", "Infinity", "-1", "1,250", "12,5", "1:30", "12k", "1e300", "")
+  expect total("DELAY {word}", ["DELAY #"]) fails :missing(_)
+}
+
+test "a printed figure reads back exactly" (figure: Figure) {
+  if figure >= 0 { expect total("DELAY={figure}", ["DELAY #"]) == figure }
+}
+
+test "no reply causes a panic" (before: Text, after: Text, pattern_word: Text) {
+  pattern = Pattern.of("{pattern_word} #") else return
+  _ = total("{before} {pattern_word} {after}", [pattern]) catch _ { return }
+}
