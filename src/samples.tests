@@ -1,0 +1,23 @@
+// A study that several modules' tests share.
+
+pub const study_json = `
+  {
+    "cycle": 60,
+    "phases": [
+      {"name": "Main", "green": 20, "min_green": 7, "gap": 5},
+      {"name": "Side", "green": 15, "min_green": 7, "gap": 4},
+      {"name": "Walk", "green": 10, "min_green": 6, "gap": 6}
+    ],
+    "dialogue": {
+      "first_prompt": "SITE?",
+      "opening": [{"type": "HIGHST"}],
+      "prompt": "OK>",
+      "set_green": [{"type": "SET {phase}", "until": "SECONDS?"}, {"type": "{seconds}"}],
+      "run": [{"type": "RUN"}],
+      "quit": [{"type": "QUIT"}],
+      "refusals": ["***"],
+      "vehicle_delay": ["DELAY #"],
+      "pedestrian_wait": ["WAIT #"]
+    }
+  }
+  `

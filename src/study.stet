@@ -1,0 +1,96 @@
+// The study file, which describes a junction and how to talk to its model.
+import json { Json }
+import ./figures { Pattern }
+import ./plan { Plan, Seconds }
+
+// A terminal would act on a control character, and a newline would make one line into two.
+pub type Line = Text
+  where it.bytes.all(byte => byte >= ' ' and byte != 0x7f), "can't have control characters"
+
+// Text to look for in the model's output. A blank one would be found everywhere.
+pub type Phrase = Line where not it.is_blank(), "can't be blank"
+
+type PhaseId = Phrase where not it.contains("#"), "can't have a #"
+type Patterns = List<Pattern> where it.size > 0, "needs at least one pattern"
+type Steps = List<Step> where it.size > 0, "needs at least one step"
+
+type GreenSteps = List<Step>
+  where it.any(step => step.line.contains(`{phase}`))
+      and it.any(step => step.line.contains(`{seconds}`)),
+    "has to type both \{phase} and \{seconds}"
+
+// A line to type, and the prompt that ends its reply, if that isn't the usual one.
+pub data Step { line: Line, until: Phrase? }
+
+pub data Dialogue {
+  prompt: Phrase,
+  first_prompt: Phrase?,
+  opening: List<Step> = [],
+  set_green: GreenSteps,
+  run: Steps,
+  quit: List<Step> = [],
+  refusals: List<Phrase>,
+  vehicle_delay: Patterns,
+  pedestrian_wait: Patterns,
+  green_used: Pattern?,
+}
+
+data PhaseEntry { name: Phrase, id: PhaseId?, green: Seconds, min_green: Seconds, gap: Seconds }
+data StudyFile { cycle: Seconds, phases: List<PhaseEntry>, dialogue: Dialogue }
+
+Step is Json { line as "type" }
+StudyFile is Json
+
+// The name is for people, and the id is what the model calls the phase.
+pub data Phase { name: Text, id: Text }
+pub data Study { phases: List<Phase>, start: Plan, dialogue: Dialogue }
+
+pub data InvalidStudy { reason: Text }
+
+pub fn Study.parse(source: [u8]) -> Study {
+  file = json.decode_strict<StudyFile>(source) catch e { fail InvalidStudy { reason: "{e}" } }
+  if file.phases.is_empty() { fail InvalidStudy { reason: "there are no phases" } }
+
+  var phases = List<Phase>()
+  for index, entry in file.phases {
+    id: Text = entry.id else "{index + 1}"
+    if phases.any(earlier => earlier.id == id) {
+      fail InvalidStudy { reason: "two phases have the id {id}" }
+    }
+
+    phases.push(Phase { name: entry.name, id })
+  }
+
+  Study { phases, start: starting_plan(file), dialogue: file.dialogue }
+}
+
+fn starting_plan(file: StudyFile) -> Plan {
+  greens = file.phases.map(phase => phase.green)
+  minimums = file.phases.map(phase => phase.min_green)
+  gaps = file.phases.map(phase => phase.gap)
+  Plan(file.cycle, greens, minimums, gaps) catch e {
+    fail InvalidStudy {
+      reason: match e {
+        :below_minimum(phase) => "the green of {file.phases[phase].name} is below its minimum"
+        :wrong_total(total) =>
+          "the greens and gaps add up to {total} s, but the cycle is {file.cycle} s"
+      },
+    }
+  }
+}
+
+// Returns the steps that set one phase's green.
+pub fn Study.steps_to_set(self, phase: Size, green: Seconds) -> List<Step> {
+  id = @phases[phase].id
+  @dialogue.set_green.map(step => Step {
+    // allow(slow-guard): a line is short.
+    line: step.line.replace(`{seconds}`, "{green}").replace(`{phase}`, id),
+    // allow(slow-guard): so is a prompt.
+    until: step.until?.replace(`{phase}`, id),
+  })
+}
+
+// Returns the pattern of the green that a report says it used for this phase, if reports say that.
+pub fn Study.green_used(self, phase: Size) -> Pattern? {
+  (try @dialogue.green_used).replace(`{phase}`, @phases[phase].id)
+}

@@ -1,0 +1,47 @@
+import ./samples { study_json }
+
+// Returns why the sample study is invalid after this edit.
+fn reason_after(from: Str, to: Str) -> Text {
+  expect study_json.contains(from)
+  _ = Study.parse(study_json.replace(from, to)) catch e { return e.reason }
+  "it's valid"
+}
+
+test "a study gives the starting plan" {
+  study = Study.parse(study_json)
+  expect study.start == Plan(60, [20, 15, 10], [7, 7, 6], [5, 4, 6])
+  expect study.phases.map(phase => phase.name) == ["Main", "Side", "Walk"]
+}
+
+test "the model knows a phase by its id, or else by its number" {
+  study = Study.parse(study_json.replace(`"name": "Side"`, `"name": "Side", "id": "B"`))
+  expect study.steps_to_set(1, 9)
+    == [Step { line: "SET B", until: "SECONDS?" }, Step { line: "9", until: none }]
+  expect study.steps_to_set(2, 9)[0].line == "SET 3"
+}
+
+test "timings that break a rule are refused" {
+  expect reason_after(`"cycle": 60`, `"cycle": 61`)
+    == "the greens and gaps add up to 60 s, but the cycle is 61 s"
+  expect reason_after(`"min_green": 6`, `"min_green": 11`)
+    == "the green of Walk is below its minimum"
+  expect reason_after(`"gap": 4`, `"gap": -4`).contains("phases[1].gap")
+  expect reason_after(`"green": 15`, `"green": 15.5`).contains("phases[1].green")
+  expect reason_after(`"name": "Side"`, `"name": "Side", "id": "1"`) == "two phases have the id 1"
+}
+
+test "a dialogue that couldn't work is refused" {
+  expect reason_after(`{seconds}`, "20").contains(`has to type both {phase} and {seconds}`)
+  expect reason_after(`"OK>"`, `" "`).contains("can't be blank")
+  expect reason_after(`"RUN"`, `"RUN\nRUN"`).contains("can't have control characters")
+  expect reason_after(`"WAIT #"`, `"WAIT"`).contains("needs exactly one #")
+  expect reason_after(`["WAIT #"]`, "[]").contains("needs at least one pattern")
+  expect reason_after(`"quit"`, `"qiut"`).contains("qiut")
+}
+
+test "a damaged study is refused or read, without a panic" (position: u16, byte: u8) {
+  var source = copy study_json.bytes
+  source[Int(position) % source.size] = byte
+  study = Study.parse(source) catch _ { return }
+  for phase in 0..study.phases.size { _ = study.steps_to_set(phase, 10) }
+}
