@@ -1,0 +1,103 @@
+// One running copy of the model, on a pseudo-terminal of its own. Old console programs often refuse
+// to read from a pipe, or keep their prompts in a buffer when they write to one.
+import exec
+import io
+import net
+import tasks
+import ./printout { Printout }
+
+// This only stops a model that's stuck in a printing loop from filling the memory.
+const max_reply_bytes = 16 << 20
+
+// How long the model has to tidy up after its terminal hangs up, before it's killed.
+const hang_up_grace = 1s
+
+pub data Launch { command: Command, timeout: Duration, shows_dialogue: Bool = false }
+
+pub type PtyError = not_started(Text) | ended | timed_out | flooded
+
+// Dropping a Pty kills the model, and every process that it started.
+pub type Pty {
+  child: exec.Child,
+  terminal: net.ConnId,
+  timeout: Duration,
+  shows_dialogue: Bool,
+  last_typed: Text = "",
+  printout: Printout = Printout(),  // what has appeared since then
+}
+
+pub fn Pty.start(launch: Launch) -> Pty {
+  options = exec.Start {
+    input: :terminal,
+    output: :terminal,
+    error: :terminal,
+    group: :tree(0s),  // The model may be a script that runs the real program.
+    rows: 1000,        // A large terminal keeps it from paging or wrapping a report.
+    columns: 250,
+    settings: [exec.EnvVar { name: "TERM", value: "dumb" }],
+  }
+
+  child = match exec.start(launch.command, options) {
+    :started(started) => started
+    :not_runnable => fail PtyError.not_started("it's missing, or isn't a program")
+    :failed(cause) => fail PtyError.not_started("{cause}")
+  }
+
+  terminal = Exec.stream(child, :input) else panic("the input is a terminal")
+  Pty { child, terminal, timeout: launch.timeout, shows_dialogue: launch.shows_dialogue }
+}
+
+// Types the line and presses Return.
+pub fn Pty.type_line(edit self, line: Str) {
+  if @shows_dialogue { io.print_error("typed | {line}") }
+  @last_typed = line
+  @printout.clear()
+  match tasks.limit_waits(@timeout, () => Net.write(@terminal, "{line}\r")) {
+    :sent => {}
+    :closed | :malformed => fail PtyError.ended
+    :timed_out | :canceled => fail PtyError.timed_out
+  }
+}
+
+// Reads until `is_complete` accepts the reply so far.
+pub fn Pty.wait_until(edit self, is_complete: fn([u8]) -> Bool) {
+  tasks.limit_waits(@timeout, () => {
+    while not is_complete(@reply_bytes()) { @read_more() }
+  }) catch e {
+    @show_reply()
+    fail e
+  }
+
+  @show_reply()
+}
+
+fn Pty.read_more(edit self) {
+  if @printout.text.size > max_reply_bytes { fail PtyError.flooded }
+  var chunk = List<u8>()
+  match Net.read(@terminal, edit chunk, 1 << 16) {
+    :ok(_) => @printout.add(chunk)
+    :closed | :malformed => fail PtyError.ended
+    :timed_out | :canceled => fail PtyError.timed_out
+  }
+}
+
+// Returns what the model has printed since the last line was typed, even if a wait failed.
+pub fn Pty.reply(self) -> Text { @reply_bytes().utf8_lossy() }
+
+fn Pty.reply_bytes(self) -> [u8] { without_echo(@printout.text.trim(), @last_typed.trim()) }
+
+// The terminal or the model usually repeats what was typed, which mustn't be taken for a prompt or
+// a refusal, even while it's still arriving.
+fn without_echo(shown: [u8], typed: [u8]) -> [u8] {
+  if typed.starts_with(shown) { return shown[..0] }
+  (first_line, some(rest)) = shown.cut('\n') else return shown
+  if first_line.trim() == typed { rest } else { shown }
+}
+
+fn Pty.show_reply(self) {
+  if not @shows_dialogue { return }
+  for line in @reply().lines() { io.print_error("model | {line}") }
+}
+
+// Ends the model as a closed terminal would, and kills it if it takes no notice.
+pub fn Pty.hang_up(take self) { _ = exec.stop(@child, :hup, hang_up_grace) }

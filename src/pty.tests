@@ -1,0 +1,51 @@
+import exec { FakeExec, FakeStreams, Script, ScriptStep, Scripts }
+
+with Exec, Scripts = FakeExec.new(), Net = FakeStreams.new()
+
+fn started(steps: [ScriptStep]) -> Pty {
+  Exec.register("model", Script { steps })
+  Pty.start(Launch { command: exec.any_program("model"), timeout: 5s })
+}
+
+fn Pty.wait_for_prompt(edit self) { @wait_until(reply => reply.ends_with("?")) }
+
+test "a reply is gathered from its pieces, without the echo" {
+  var pty = started([
+    :read_until("\r"),
+    :stdout("WHAT?"),
+    :sleep(1s),
+    :stdout(" 2\r\nTHIS\r\n"),
+    :sleep(1s),
+    :stdout("NEXT? "),
+    :read_to_end,
+  ])
+
+  pty.type_line("WHAT? 2")
+  pty.wait_for_prompt()
+  expect pty.reply() == "THIS\nNEXT?"
+  expect Exec.stdin_of(0) == "WHAT? 2\r"
+}
+
+test "nothing is lost if there's no echo" {
+  var pty = started([:read_until("\r"), :stdout("RUNNING\r\nNEXT? "), :read_to_end])
+  pty.type_line("RUN")
+  pty.wait_for_prompt()
+  expect pty.reply() == "RUNNING\nNEXT?"
+}
+
+test "the last words of a model that ends are kept" {
+  var pty = started([:stdout("STOP 1\r\n")])
+  expect pty.wait_for_prompt() fails :ended
+  expect pty.reply() == "STOP 1"
+}
+
+test "the timeout covers the whole reply" {
+  var pty = started([:sleep(3s), :stdout("."), :sleep(3s), :stdout("?"), :read_to_end])
+  expect pty.wait_for_prompt() fails :timed_out
+}
+
+test "a model that ignores the hang-up is killed" {
+  Exec.register("model", Script { steps: [:sleep(1h)], ignores_signals: true })
+  Pty.start(Launch { command: exec.any_program("model"), timeout: 5s }).hang_up()
+  expect Exec.signals == [:hup, :cont, :kill]
+}
