@@ -1,0 +1,168 @@
+// A conversation with one copy of the model.
+import ./dials { Dials }
+import ./figures
+import ./history { Figure, Outcome, Score }
+import ./plan { Plan }
+import ./pty { Launch, Pty, PtyError }
+import ./study { Dialogue, Step, Study }
+
+pub type Session {
+  study: Study,
+  pty: Pty,
+  dials: Dials,
+  pub readonly is_ready: Bool = true,  // It's known to be waiting at its usual prompt.
+}
+
+// Why the model didn't do as it was asked.
+type Setback = refused(words: Text, is_ready: Bool) | broke_down(Text)
+
+pub data OpenError { reason: Text }
+
+pub fn Session.open(study: Study, launch: Launch) -> Session {
+  pty = Pty.start(launch) catch e { fail OpenError { reason: describe(e) } }
+  var session = Session { study, pty, dials: Dials(study.start) }
+  session.play_opening() catch setback {
+    session.pty.hang_up()
+    fail OpenError {
+      reason: match setback {
+        :refused(words, _) => "the model refused the opening: {words}"
+        :broke_down(reason) => reason
+      },
+    }
+  }
+
+  session
+}
+
+fn Session.play_opening(edit self) {
+  prompt = @study.dialogue.first_prompt else @study.dialogue.prompt
+  @pty.wait_until(shown => shown.ends_with(prompt.trim())) catch e {
+    fail Setback.broke_down(describe_silence(e, prompt, @pty.reply()))
+  }
+
+  _ = @play(@study.dialogue.opening)
+}
+
+pub fn Session.try_plan(edit self, plan: Plan) -> Outcome {
+  require @is_ready
+
+  score = @run_plan(plan) catch setback {
+    @is_ready = setback is :refused(_, true)
+    return match setback {
+      :refused(words, _) => :refused(words)
+      :broke_down(reason) => :unanswered(reason)
+    }
+  }
+
+  :scored(score)
+}
+
+fn Session.run_plan(edit self, plan: Plan) -> Score {
+  for phase in @dials.to_retype(plan) {
+    @dials.note_typing(phase)
+    _ = @play(@study.steps_to_set(phase, plan.greens[phase]))
+    @dials.note_typed(phase, plan.greens[phase])
+  }
+
+  report = @play(@study.dialogue.run)
+  score = read_report(report, @study, plan) catch figures.FigureError(e) {
+    fail Setback.broke_down(e.text())
+  }
+
+  @dials.note_accepted()
+  score
+}
+
+fn read_report(report: Str, study: Study, plan: Plan) -> Score {
+  for phase, green in plan.greens {
+    used = figures.total(report, [study.green_used(phase) else break])
+    if used != Figure(green) {
+      name = study.phases[phase].name
+      seconds = used.text().without_trailing_zeros()
+      fail Setback.broke_down("the model gave {name} {seconds} s of green, and not {green} s")
+    }
+  }
+
+  Score {
+    vehicle_delay: figures.total(report, study.dialogue.vehicle_delay),
+    pedestrian_wait: figures.total(report, study.dialogue.pedestrian_wait),
+  }
+}
+
+// Types each step's line and waits for its prompt. Returns all of the replies.
+fn Session.play(edit self, steps: [Step]) -> Text {
+  dialogue = @study.dialogue
+  var replies = ""
+  for step in steps {
+    prompt = step.until else dialogue.prompt
+    var silence: PtyError? = none
+    {
+      @pty.type_line(step.line)
+      @pty.wait_until(shown => {
+        // A refusal may cut the steps short, or be followed by the same question again.
+        shown.ends_with(prompt.trim())
+          or (is_at_any_prompt(shown, dialogue, steps) and refusal_in(shown, dialogue) is not none)
+      })
+    } catch e {
+      silence = e
+    }
+
+    reply = @pty.reply()
+    if refusal_in(reply, dialogue) is some(words) {
+      fail Setback.refused(words, silence is none and is_at_usual_prompt(reply, dialogue, steps))
+    }
+
+    if silence is some(cause) {
+      fail Setback.broke_down(describe_silence(cause, prompt, reply))
+    }
+
+    replies.add("{reply}\n")
+  }
+
+  replies
+}
+
+fn is_at_question(shown: [u8], steps: [Step]) -> Bool {
+  steps.any(step => step.until is some(question) and shown.ends_with(question.trim()))
+}
+
+fn is_at_any_prompt(shown: [u8], dialogue: Dialogue, steps: [Step]) -> Bool {
+  shown.ends_with(dialogue.prompt.trim()) or is_at_question(shown, steps)
+}
+
+// A question such as "SECONDS?" may end as the usual prompt "?" does.
+fn is_at_usual_prompt(shown: [u8], dialogue: Dialogue, steps: [Step]) -> Bool {
+  shown.ends_with(dialogue.prompt.trim()) and not is_at_question(shown, steps)
+}
+
+// Returns the first line that has a phrase of refusal.
+fn refusal_in(shown: [u8], dialogue: Dialogue) -> Text? {
+  line = try shown.split('\n')
+    .first_where(line => dialogue.refusals.any(phrase => line.contains(phrase)))
+  line.trim().utf8_lossy()
+}
+
+fn describe(cause: PtyError) -> Text {
+  match cause {
+    :not_started(reason) => "the model didn't start: {reason}"
+    :ended => "the model ended"
+    :timed_out => "the model ran out of time"
+    :flooded => "the model printed too much"
+  }
+}
+
+fn describe_silence(cause: PtyError, prompt: Str, reply: Str) -> Text {
+  summary = "{describe(cause)} before the prompt \"{prompt}\""
+  last_line = reply.last_bytes(200).lines().last() else return summary
+  "{summary}, and last printed \"{last_line.trim()}\""
+}
+
+// Asks the model to quit, so that it can release its license or its scratch files.
+pub fn Session.close(take self) {
+  // A model that quits never shows another prompt, so a setback is what's expected here.
+  if @is_ready {
+    _ = @play(@study.dialogue.quit) catch _ {}
+  }
+
+  @pty.hang_up()
+}

@@ -1,0 +1,84 @@
+import exec { FakeExec, FakeStreams, Script, ScriptStep, Scripts }
+import ./samples { study_json }
+
+with Exec, Scripts = FakeExec.new(), Net = FakeStreams.new()
+
+// Opens a session with a model that gives these replies to the lines after the opening.
+fn opened(replies: [Str], source: Str = study_json) -> Session {
+  var steps: List<ScriptStep> = [:stdout("SITE? "), :read_until("\r"), :stdout("OK> ")]
+  for reply in replies { steps += [:read_until("\r"), :stdout(reply)] }
+  Exec.register("model", Script { steps })
+  Session.open(Study.parse(source), Launch { command: exec.any_program("model"), timeout: 5s })
+}
+
+// The replies to setting that many greens.
+fn setting(count: Size) -> List<Str> {
+  var replies = List<Str>()
+  for _ in 0..count { replies += ["SECONDS? ", "OK> "] }
+  replies
+}
+
+fn plan_of(greens: [Int]) -> Plan { Plan(60, greens.map(green => green), [7, 7, 6], [5, 4, 6]) }
+fn typed() -> Text { Exec.stdin_of(0).replace("\r", ",") }
+
+const report = "DELAY 12.5\r\nWAIT 30\r\nOK> "
+const scored: Outcome = :scored(Score { vehicle_delay: 12.5, pedestrian_wait: 30 })
+const first_trial = "HIGHST,SET 1,20,SET 2,15,SET 3,10,RUN,"
+
+test "every green is typed once, and then only those that change, lowered ones first" {
+  var session = opened(setting(3) + [report] + setting(2) + [report, "BYE"])
+  expect session.try_plan(plan_of([20, 15, 10])) == scored
+  expect session.try_plan(plan_of([24, 15, 6])) == scored
+  session.close()
+  expect typed() == first_trial + "SET 3,6,SET 1,24,RUN,QUIT,"
+}
+
+test "the greens that were typed for a refused plan are typed again" {
+  var session =
+    opened(setting(3) + [report] + setting(2) + ["*** TOO BUSY\r\nOK> "] + setting(3) + [report])
+
+  _ = session.try_plan(plan_of([20, 15, 10]))
+  expect session.try_plan(plan_of([24, 11, 10])) == :refused("*** TOO BUSY")
+  expect session.try_plan(plan_of([24, 15, 6])) == scored
+  expect typed() == first_trial + "SET 2,11,SET 1,24,RUN," + "SET 3,6,SET 1,24,SET 2,15,RUN,"
+}
+
+test "a refusal only leaves the session ready if the usual prompt follows it" {
+  (replies, is_ready) = each(
+    (["*** NO\r\nOK> ", ""][..], true),
+    (["SECONDS? ", "*** NO\r\nOK> ", ""][..], true),
+    (["SECONDS? ", "*** NO\r\nSECONDS? ", ""][..], false),
+    (["SECONDS? ", "*** NO\r\n"][..], false),
+  )
+
+  var session = opened(replies)
+  expect session.try_plan(plan_of([20, 15, 10])) == :refused("*** NO")
+  expect session.is_ready == is_ready
+}
+
+test "a crash, a hang or a report without its figures gives no answer" {
+  (replies, reason) = each(
+    (
+      ["DELAY 1\r\nOVERFLOW\r\n"][..],
+      `the model ended before the prompt "OK>", and last printed "OVERFLOW"`,
+    ),
+    (["", ""][..], `the model ran out of time before the prompt "OK>"`),
+    (["DELAY 1\r\nOK> "][..], `the reply has no figure that matches "WAIT #"`),
+  )
+
+  var session = opened(setting(3) + replies)
+  expect session.try_plan(plan_of([20, 15, 10])) == :unanswered(reason)
+  expect not session.is_ready
+}
+
+test "figures for greens other than those typed aren't accepted" {
+  source = study_json.replace(`"refusals"`, `"green_used": "G{phase} #", "refusals"`)
+  var session = opened(
+    setting(3) + ["G1 20 G2 15 G3 10 {report}"] + setting(2) + ["G1 22 G2 15 G3 6 {report}"],
+    source,
+  )
+
+  expect session.try_plan(plan_of([20, 15, 10])) == scored
+  expect session.try_plan(plan_of([24, 15, 6]))
+    == :unanswered("the model gave Main 22 s of green, and not 24 s")
+}
