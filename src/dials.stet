@@ -2,8 +2,8 @@
 // retype those that change.
 import ./plan { Plan, Seconds }
 
-// A green is in doubt until the model has accepted a plan with it. After a refusal, some models keep
-// what was typed and others go back to the plan before. A green in doubt is only a best guess.
+// A green is in doubt until the model has accepted a plan with it. After a refusal, some models
+// keep what was typed and others go back to the plan before. A green in doubt is only a best guess.
 pub type Dials { pub readonly greens: List<Seconds>, pub readonly is_in_doubt: List<Bool> }
   claim @is_in_doubt.size == @greens.size
 

@@ -1,0 +1,51 @@
+// Runs the search against the model, in one session for as long as that lasts.
+import ./history { Budget, History, Trial }
+import ./pty { Launch }
+import ./search { Search }
+import ./session { Session }
+import ./study { Study }
+
+pub type Ending = budget_spent | nothing_left | model_lost(reason: Text)
+pub data Exploration { history: History, ending: Ending }
+
+// The model didn't get through its first trial, which usually means that the dialogue is wrong.
+pub data FalseStart { reason: Text }
+
+pub fn explore(
+  study: Study,
+  launch: Launch,
+  budget: Budget,
+  on_trial: fn(Int, Trial),
+) -> Exploration {
+  claim if succeeds { result.history.budget == budget }
+
+  var session = Session.open(study, launch) catch e { fail FalseStart { reason: e.reason } }
+  first = Trial { plan: study.start, outcome: session.try_plan(study.start) }
+  if first.outcome is :unanswered(reason) {
+    session.close()
+    fail FalseStart { reason }
+  }
+
+  var history = History(budget), search = Search(study.start)
+  on_trial(1, first)
+  _ = history.record(first)
+
+  while history.can_afford_trial() {
+    proposal = search.propose(history) else break
+    if not session.is_ready {
+      // The old copy goes first, since a license or a lock may allow only one.
+      session.close()
+      session = Session.open(study, launch) catch e {
+        return Exploration { history, ending: :model_lost(e.reason) }
+      }
+    }
+
+    trial = Trial { plan: proposal.plan, outcome: session.try_plan(proposal.plan) }
+    on_trial(history.trials.size + 1, trial)
+    search.learn(proposal, history.record(trial))
+  }
+
+  session.close()
+  ending: Ending = if history.can_afford_trial() { :nothing_left } else { :budget_spent }
+  Exploration { history, ending }
+}

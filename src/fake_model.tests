@@ -1,0 +1,93 @@
+// A model for the sample study, which runs as a child process on the simulated machine. It keeps a
+// log of what it was asked to run, so that tests needn't take the driver's word for that.
+import io
+
+// What it does with a plan that has under 12 s for the main road or over 20 s for walking.
+pub type Objection = refuses | refuses_and_rolls_back | refuses_and_stops | crashes | hangs
+
+// The figures are none if it objected.
+pub data Run { session: Int, greens: List<Int>, retyped: Int, figures: (Int, Int)? }
+
+pub port Lab {
+  start_session() -> Int?
+  objection() -> Objection
+  drift() -> Int
+  log(run: Run)
+}
+
+pub shared type FakeLab {
+  pub on_bad_plan: Objection = :refuses,
+  pub delay_per_run: Int = 0,  // A model with a memory adds this for each earlier run of a session.
+  pub licenses: Int = 1_000,
+  pub sessions: Int = 0,
+  pub runs: List<Run> = [],
+}
+
+pub FakeLab is Lab {
+  fn start_session(edit self) -> Int? {
+    if @sessions == @licenses { return none }
+    @sessions += 1
+    @sessions
+  }
+
+  fn objection(self) -> Objection { @on_bad_plan }
+  fn drift(self) -> Int { @delay_per_run }
+  fn log(edit self, run: Run) { @runs.push(run) }
+}
+
+pub fn figures_for(greens: [Int]) -> (Int, Int)? {
+  if greens[0] < 12 or greens[2] > 20 { return none }
+  (6_000 / greens[0] + 2_000 / greens[1], 60 - greens[2])
+}
+
+// Returns an empty line once the terminal has hung up.
+fn ask(edit input: io.Reader, prompt: Str) -> Text {
+  io.write_stdout(prompt)
+  (input.read_until('\r') else return "").utf8_lossy()
+}
+
+fn number_in(word: Str) -> Int { word.to_int() else panic("the driver typed {word}") }
+
+pub fn run_model() -> u8 {
+  converse() catch _ { return 1 }
+  0
+}
+
+fn converse() {
+  session = Lab.start_session() else return io.write_stdout("NO LICENSE\r\n")
+  var input = io.stdin()
+  if ask(edit input, "SITE? ") != "HIGHST" { return }
+
+  // It doesn't start with the study's greens.
+  var greens: List<Int> = [15, 15, 15], accepted = greens, retyped = 0, drift = 0
+  loop {
+    line = ask(edit input, "OK> ")
+    if line.strip_prefix("SET ") is some(phase) {
+      greens[number_in(phase) - 1] = number_in(ask(edit input, "SECONDS? "))
+      retyped += 1
+      continue
+    }
+
+    if line != "RUN" { return }
+    figures = figures_for(greens).map(((delay, wait)) => (delay + drift, wait))
+    Lab.log(Run { session, greens, retyped, figures })
+    retyped = 0
+    drift += Lab.drift()
+    if figures is some((delay, wait)) {
+      io.write_stdout("DELAY {delay}\r\nWAIT {wait}\r\n")
+      accepted = greens
+      continue
+    }
+
+    match Lab.objection() {
+      :refuses => io.write_stdout("*** NO\r\n")
+      :refuses_and_rolls_back => {
+        io.write_stdout("*** NO\r\n")
+        greens = accepted
+      }
+      :refuses_and_stops => return io.write_stdout("*** NO\r\n")
+      :crashes => return
+      :hangs => { _ = ask(edit input, "") }
+    }
+  }
+}
