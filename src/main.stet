@@ -3,8 +3,9 @@ import cli
 import exec
 import io
 import system
+import ./confirm
 import ./explore { explore }
-import ./history { Budget }
+import ./history { Budget, Trial }
 import ./pty { Launch }
 import ./report
 import ./study { Study }
@@ -30,11 +31,17 @@ Options is cli.Cli {
   quiet as "-q --quiet"
 }
 
+const exit_in_doubt: u8 = 1
 const exit_bad_input: u8 = 2
 const exit_model_unusable: u8 = 3
+const exit_output_lost: u8 = 4
 
 fn complain(exit_code: u8, message: Str) -> u8 {
   io.report(exit_code, "dials: {system.unquoted_line(message)}")
+}
+
+fn show_progress(options: Options, number: Int, trial: Trial) {
+  if not options.quiet { io.print_error(report.trial_line(number, trial)) }
 }
 
 fn main() -> u8 {
@@ -50,11 +57,33 @@ fn main() -> u8 {
     shows_dialogue: options.show_dialogue,
   }
 
-  _ = explore(study, launch, options.budget, (number, trial) => {
-    if not options.quiet { io.print_error(report.trial_line(number, trial)) }
-  }) catch e {
+  exploration = explore(
+    study,
+    launch,
+    options.budget,
+    (number, trial) => show_progress(options, number, trial),
+  ) catch e {
     return complain(exit_model_unusable, e.reason)
   }
 
-  0
+  history = exploration.history
+  if not options.quiet {
+    io.print_error("confirming the best plans, each in a fresh session")
+  }
+
+  confirmations = confirm.run_confirmations(
+    study,
+    launch,
+    history,
+    (number, trial) => show_progress(options, number, trial),
+  )
+  verdict = confirm.verdict(history, confirmations)
+  io.write_stdout(report.results(study, exploration, verdict)) catch e {
+    return complain(exit_output_lost, "the results couldn't be written: {e}")
+  }
+
+  is_sound = not verdict.recommended.is_empty()
+    and verdict.withheld.is_empty()
+    and exploration.ending is not :model_lost(_)
+  if is_sound { 0 } else { exit_in_doubt }
 }

@@ -28,11 +28,13 @@ test "whatever the model does with a bad plan, it runs just the plans that are l
     with scenarios {
   with_model(() => {
     Lab.on_bad_plan = each(Objection.all)
-    listed = run_command("--budget 40 -s study model").stderr.lines()
-    runs = Lab.runs[..listed.size]
-    expect runs.any(run => run.figures is none)
-    expect Set.of(runs.map(run => run.greens)).size == runs.size
-    for index, run in runs {
+    var listed = run_command("--budget 40 -s study model").stderr.lines()
+    searched = listed.find_where(line => line.starts_with("confirming")) else panic("it confirms")
+    expect Lab.runs.any(run => run.figures is none)
+    expect Set.of(Lab.runs[..searched].map(run => run.greens)).size == searched
+    _ = listed.remove(searched)
+    expect listed.size == Lab.runs.size
+    for index, run in Lab.runs {
       expect is_lawful(run)
       expect listed[index].starts_with("trial {index + 1}: {label(run.greens)} ")
       if run.figures is some((delay, wait)) {
@@ -52,6 +54,117 @@ test "after an accepted plan, only the greens that change are retyped" with scen
       changed = [0, 1, 2].count(phase => runs[index].greens[phase] != before.greens[phase])
       if before.figures is not none { expect runs[index].retyped == changed }
     }
+  })
+}
+
+// Returns the rows of the table of recommendations: three greens, the delay and the wait.
+fn recommended(output: Str) -> List<List<Int>> {
+  rows = output.lines().map(line => line.words().filter_map(word => word.to_int()))
+  rows.filter(row => row.size == 5)
+}
+
+// Judges the recommendations by the model's own log.
+fn expect_sound(rows: [List<Int>]) {
+  for row in rows {
+    greens = row[..3]
+    figures = (row[3], row[4])
+    repeats = Lab.runs.filter(run => run.greens == greens)
+    expect repeats.size == 2 and repeats.all(run => run.figures == figures)
+    expect Lab.runs.count(run => run.session == repeats[1].session) == 1
+    for run in Lab.runs {
+      (delay, wait) = run.figures else continue
+      expect delay > figures.0 or wait > figures.1 or (delay, wait) == figures
+    }
+  }
+}
+
+type SmallBudget = Int where 2 <= it <= 50
+
+test "recommendations are confirmed, unbeaten and within the budget" (
+  budget: SmallBudget,
+  objection: Objection,
+  drifts: Bool,
+) with scenarios {
+  with_model(() => {
+    Lab.on_bad_plan = objection
+    Lab.delay_per_run = if drifts { 1 } else { 0 }
+    result = run_command("-q -b {budget} -s study model")
+    rows = recommended(result.stdout)
+    expect budget - 1 <= Lab.runs.size <= budget and Lab.runs.all(is_lawful)
+    expect_sound(rows)
+    if drifts { return }
+
+    expect result.exit_code == 0 and result.stderr == ""
+    for run in Lab.runs {
+      (delay, wait) = run.figures else continue
+      expect rows.any(row => row[3] <= delay and row[4] <= wait)
+    }
+  })
+}
+
+test "the results of a short run" with scenarios {
+  with_model(() => {
+    stdout = """
+      Tried 6 plans (1 refused, 0 unanswered), and 3 again to confirm.
+      The search stopped because the budget was spent.
+      The starting plan 20/15/10 gave delay 433 and wait 50.
+
+      Recommended greens in seconds, each confirmed in a fresh session:
+      Main  Side  Walk  Vehicle delay  Pedestrian wait
+        20    15    10            433               50
+        16    15    14            508               46
+        12    15    18            633               42
+
+      """
+    expect run_command("-q -b 10 -s study model") == CommandResult { stdout }
+  })
+}
+
+test "a model that remembers earlier runs has its plans withheld" with scenarios {
+  with_model(() => {
+    Lab.delay_per_run = 1
+    stdout = """
+      Tried 6 plans (1 refused, 0 unanswered), and 3 again to confirm.
+      The search stopped because the budget was spent.
+      The starting plan 20/15/10 gave delay 433 and wait 50.
+
+      Recommended greens in seconds, each confirmed in a fresh session:
+      Main  Side  Walk  Vehicle delay  Pedestrian wait
+        20    15    10            433               50
+
+      Withheld:
+      16/15/14 gave delay 511 and wait 46, but in a fresh session it gave delay 508 and wait 46
+      12/15/18 gave delay 637 and wait 42, but in a fresh session it gave delay 633 and wait 42
+
+      """
+    expect run_command("-q -b 10 -s study model") == CommandResult { exit_code: 1, stdout }
+  })
+}
+
+test "a refused starting plan doesn't stop the search" with scenarios {
+  with_model(() => {
+    write_file(
+      "study",
+      study_json.replace(`"green": 20`, `"green": 7`).replace(`"green": 10`, `"green": 23`),
+    )
+    result = run_command("-b 30 -s study model")
+    expect result.exit_code == 0
+    expect result.stdout.contains("The starting plan 7/15/23 was refused: *** NO.")
+
+    refused = run_command("-b 2 -s study model")
+    expect refused.exit_code == 1 and refused.stdout.ends_with("No plan can be recommended.\n")
+  })
+}
+
+test "if the model can't be restarted, what was found is shown but not recommended" with scenarios {
+  with_model(() => {
+    Lab.on_bad_plan = :crashes
+    Lab.licenses = 1
+    result = run_command("-s study model")
+    expect result.exit_code == 1
+    expect result.stdout.contains("the model couldn't be restarted")
+    expect result.stdout.contains("No plan can be recommended.\n\nWithheld:\n")
+    expect result.stdout.contains(`last printed "NO LICENSE"`)
   })
 }
 

@@ -1,5 +1,80 @@
 // Words the results for the user.
-import ./history { Figure, Outcome, Score, Trial }
+import unicode
+import ./confirm { Verdict, Withheld }
+import ./explore { Exploration }
+import ./history { Figure, Outcome, Score, Tradeoff, Trial }
+import ./study { Study }
+
+pub fn results(study: Study, exploration: Exploration, verdict: Verdict) -> Text {
+  history = exploration.history
+  var text = "{summary(exploration)}\n"
+  text.add("The starting plan {study.start.label()} {outcome_text(history.trials[0].outcome)}.\n\n")
+  if verdict.recommended.is_empty() {
+    text.add("No plan can be recommended.\n")
+  } else {
+    text.add("Recommended greens in seconds, each confirmed in a fresh session:\n")
+    text.add(table_of(study, verdict.recommended))
+  }
+
+  if not verdict.withheld.is_empty() { text.add("\nWithheld:\n") }
+  for entry in verdict.withheld { text.add("{withheld_line(entry)}\n") }
+  text
+}
+
+fn summary(exploration: Exploration) -> Text {
+  history = exploration.history
+  refused = history.trials.count(trial => trial.outcome is :refused(_))
+  unanswered = history.trials.count(trial => trial.outcome is :unanswered(_))
+  ending: Text = match exploration.ending {
+    :budget_spent => "the budget was spent"
+    :nothing_left => "it had no untried move left"
+    :model_lost(reason) => "the model couldn't be restarted: {reason}"
+  }
+
+  """
+    Tried {history.trials.size.with_noun("plan", "plans")} ({refused} refused, {unanswered} unanswered), and {history.front.size} again to confirm.
+    The search stopped because {ending}.
+    """
+}
+
+fn table_of(study: Study, tradeoffs: [Tradeoff]) -> Text {
+  places = max_places(tradeoffs)
+  heading = study.phases.map(phase => phase.name) + ["Vehicle delay", "Pedestrian wait"]
+  var rows: List<List<Text>> = [heading]
+  for tradeoff in tradeoffs {
+    figures = [tradeoff.score.vehicle_delay, tradeoff.score.pedestrian_wait]
+    greens = tradeoff.plan.greens.map(green => "{green}")
+    rows.push(greens + figures.map(figure => with_places(figure, places)))
+  }
+
+  unicode.format_table(rows, List.filled(heading.size, unicode.Align.right))
+}
+
+// Returns the fewest decimal places that show all of the figures exactly.
+fn max_places(tradeoffs: [Tradeoff]) -> Int {
+  var places = 0
+  for tradeoff in tradeoffs {
+    for figure in [tradeoff.score.vehicle_delay, tradeoff.score.pedestrian_wait] {
+      if figure_text(figure).cut('.').1 is some(fraction) { places = max(places, fraction.size) }
+    }
+  }
+
+  places
+}
+
+fn with_places(figure: Figure, places: Int) -> Text {
+  full = figure.text()
+  full[..full.size - Figure.places + places].trim_suffix(".")
+}
+
+fn withheld_line(entry: Withheld) -> Text {
+  found = "{entry.tradeoff.plan.label()} {score_text(entry.tradeoff.score)}"
+  match entry.doubt {
+    :not_repeated(again) => "{found}, but in a fresh session it {outcome_text(again.outcome)}"
+    :beaten_by(other) =>
+      "{found}, but in a fresh session {other.plan.label()} {outcome_text(other.outcome)}"
+  }
+}
 
 pub fn trial_line(number: Int, trial: Trial) -> Text {
   "trial {number}: {trial.plan.label()} {outcome_text(trial.outcome)}"
