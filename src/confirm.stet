@@ -20,6 +20,7 @@ pub fn run_confirmations(
   on_trial: fn(Int, Trial),
 ) -> List<Trial> {
   claim result.size == history.front.size
+  claim Session.try_plan.calls.size <= history.front.size
 
   var confirmations = List<Trial>()
   for index, tradeoff in history.front {
@@ -34,6 +35,10 @@ pub fn run_confirmations(
 fn try_afresh(study: Study, launch: Launch, plan: Plan) -> Trial {
   claim before Session.try_plan { Session.open returned _ }
   claim Session.try_plan.calls.size <= 1
+  claim result.plan == plan
+  claim if result.outcome is :scored(_) {
+    any Session.try_plan(_, tried) returned outcome { tried == plan and outcome == result.outcome }
+  }
 
   var session = Session.open(study, launch) catch e {
     return Trial { plan, outcome: :unanswered(e.reason) }

@@ -17,7 +17,10 @@ pub fn explore(
   budget: Budget,
   on_trial: fn(Int, Trial),
 ) -> Exploration {
-  claim if succeeds { result.history.budget == budget }
+  // Every trial that the model is given is charged to the budget.
+  claim if succeeds {
+    result.history.budget == budget and Session.try_plan.calls.size == result.history.trials.size
+  }
 
   var session = Session.open(study, launch) catch e { fail FalseStart { reason: e.reason } }
   first = Trial { plan: study.start, outcome: session.try_plan(study.start) }
