@@ -14,3 +14,16 @@
 5. The search never tries a plan twice, so it never goes back to one that the model refused.
 6. The figures beside a plan are the model's figures for that plan, although only the greens that change are retyped.
 7. No copy of the model is left running afterward.
+
+## Other rules
+- Of two plans with the same figures, only the one that was tried first is recommended.
+- The search stops early once it has tried every move from each of its best plans. It may also leave one trial of the budget unused.
+- If the starting plan is refused, the search spreads out from it until the model accepts one.
+- Every green is typed in a new session. After a refusal, the greens that were typed for the refused plan are typed again, since the model may have gone back to the plan before.
+- Greens that go down are typed before those that go up.
+- A crash, a hang, an unreadable report or a wrong `green_used` makes a trial "unanswered". It counts against the budget and isn't repeated, and the model is restarted. So is a model that refuses and doesn't return to its usual prompt.
+- A plan that fails its confirmation, or is beaten by another's, is listed as withheld. The plans that it had beaten don't take its place.
+- A figure is a number from 0 to about nine billion, rounded to nine decimal places. Fortran's forms are accepted. A negative number or a row of asterisks isn't a figure.
+- Times in a study are whole seconds, of at most a day. A reply of over 16 MiB is given up on.
+- The model gets a terminal of 1,000 rows and 250 columns, with TERM=dumb. It has a second to end after a hang-up, and is then killed, along with whatever it started.
+- Ctrl-C ends the run with no recommendations, since none has been confirmed.
