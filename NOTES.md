@@ -2,6 +2,7 @@
 
 ## Open questions
 - **What does the real model's dialogue look like?** The spec doesn't say, so the study file describes it: the prompts, the lines to type, and where the figures are. The model has to work a line at a time, and be able to change one phase's green by itself.
+- **May a green that hasn't changed be retyped after a refusal?** The spec says to retype only what changes, but a refusal can change any of the model's greens unseen. Here they're all retyped then, since otherwise the model could run greens that don't fill the cycle.
 - **Do confirmations come out of the trial budget?** Here they do, so the model never runs more often than the budget says.
 - **Should refusals be remembered from one run to the next?** Here they aren't, since the model's data may have been edited in between.
 - **May a confirmation differ a little from its trial?** Here it may not. A model that draws random numbers needs a fixed seed.
@@ -19,7 +20,7 @@
 - Of two plans with the same figures, only the one that was tried first is recommended.
 - The search stops early once it has tried every move from each of its best plans. It may also leave one trial of the budget unused.
 - If the starting plan is refused, the search spreads out from it until the model accepts one.
-- Every green is typed in a new session. After a refusal, the greens that were typed for the refused plan are typed again, since the model may have gone back to the plan before.
+- Every green is typed in a new session, and again after any refusal, since the model may have gone back to the plan before or to the greens that it loaded.
 - Greens that go down are typed before those that go up.
 - A crash, a hang, an unreadable report or a wrong `green_used` makes a trial "unanswered". It counts against the budget and isn't repeated, and the model is restarted. So is a model that refuses and doesn't return to its usual prompt.
 - A plan that fails its confirmation, or is beaten by another's, is listed as withheld. The plans that it had beaten don't take its place.

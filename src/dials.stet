@@ -2,29 +2,27 @@
 // retype those that change.
 import ./plan { Plan, Seconds }
 
-// A green is in doubt until the model has accepted a plan with it. After a refusal, some models
-// keep what was typed and others go back to the plan before. A green in doubt is only a best guess.
-pub type Dials { pub readonly greens: List<Seconds>, pub readonly is_in_doubt: List<Bool> }
-  claim @is_in_doubt.size == @greens.size
+// The greens can only be relied on just after the model has accepted a plan. A refusal may leave it
+// with what was typed, the plan before, the greens that it loaded, or anything else. Greens that
+// are in doubt are only a best guess, which sets the order of typing.
+pub type Dials { pub readonly greens: List<Seconds>, pub readonly is_in_doubt: Bool }
 
 // A new session probably holds the study's starting plan, but it may not.
-pub fn Dials.new(start: Plan) -> Dials {
-  Dials { greens: start.greens, is_in_doubt: List.filled(start.phase_count(), true) }
-}
+pub fn Dials.new(start: Plan) -> Dials { Dials { greens: start.greens, is_in_doubt: true } }
 
 // Returns the phases to retype. Those that lose green come first, so that the total doesn't exceed
 // the cycle on the way, which a model might refuse.
 pub fn Dials.to_retype(self, plan: Plan) -> List<Size> {
   require plan.greens.size == @greens.size
   claim every phase in 0..@greens.size {
-    result.has(phase) == (@is_in_doubt[phase] or @greens[phase] != plan.greens[phase])
+    result.has(phase) == (@is_in_doubt or @greens[phase] != plan.greens[phase])
   }
 
   var phases = List<Size>()
   for phase, green in plan.greens {
     if green < @greens[phase] {
       phases.insert(0, phase)
-    } else if green > @greens[phase] or @is_in_doubt[phase] {
+    } else if green > @greens[phase] or @is_in_doubt {
       phases.push(phase)
     }
   }
@@ -32,8 +30,8 @@ pub fn Dials.to_retype(self, plan: Plan) -> List<Size> {
   phases
 }
 
-pub fn Dials.note_typing(edit self, phase: Size) { @is_in_doubt[phase] = true }
+pub fn Dials.note_trial_begun(edit self) { @is_in_doubt = true }
 
 pub fn Dials.note_typed(edit self, phase: Size, green: Seconds) { @greens[phase] = green }
 
-pub fn Dials.note_accepted(edit self) { @is_in_doubt = List.filled(@greens.size, false) }
+pub fn Dials.note_accepted(edit self) { @is_in_doubt = false }

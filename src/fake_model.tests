@@ -1,15 +1,25 @@
-// A model for the sample study, which runs as a child process on the simulated machine. It keeps a
-// log of what it was asked to run, so that tests needn't take the driver's word for that.
+// A model of three or more phases, which runs as a child process on the simulated machine. It keeps
+// a log of what it was asked to run, so that tests needn't take the driver's word for that.
 import io
 
-// What it does with a plan that has under 12 s for the main road or over 20 s for walking.
-pub type Objection = refuses | refuses_and_rolls_back | refuses_and_stops | crashes | hangs
+// What it does with a plan that has under 12 s for the main road or over 20 s for walking, or with
+// a green that's too long.
+pub type Objection =
+  | refuses
+  | refuses_and_rolls_back  // to the plan before
+  | refuses_and_reloads     // the greens that it started with
+  | refuses_and_scrambles   // every green
+  | refuses_and_stops
+  | crashes
+  | hangs
 
 // The figures are none if it objected.
 pub data Run { session: Int, greens: List<Int>, retyped: Int, figures: (Int, Int)? }
 
 pub port Lab {
   start_session() -> Int?
+  loaded_greens() -> List<Int>
+  allows_green(seconds: Int) -> Bool
   objection() -> Objection
   drift() -> Int
   log(run: Run)
@@ -17,6 +27,9 @@ pub port Lab {
 
 pub shared type FakeLab {
   pub on_bad_plan: Objection = :refuses,
+  pub at_first: List<Objection> = [],  // It uses these up before it settles on `on_bad_plan`.
+  pub loads: List<Int> = [15, 15, 15],  // These aren't the sample study's greens.
+  pub max_green: Int = 1_000,  // It objects to a longer one as soon as that's typed.
   pub delay_per_run: Int = 0,  // A model with a memory adds this for each earlier run of a session.
   pub licenses: Int = 1_000,
   pub sessions: Int = 0,
@@ -30,14 +43,16 @@ pub FakeLab is Lab {
     @sessions
   }
 
-  fn objection(self) -> Objection { @on_bad_plan }
+  fn loaded_greens(self) -> List<Int> { @loads }
+  fn allows_green(self, seconds: Int) -> Bool { seconds <= @max_green }
+  fn objection(edit self) -> Objection { @at_first.pop() else @on_bad_plan }
   fn drift(self) -> Int { @delay_per_run }
   fn log(edit self, run: Run) { @runs.push(run) }
 }
 
 pub fn figures_for(greens: [Int]) -> (Int, Int)? {
   if greens[0] < 12 or greens[2] > 20 { return none }
-  (6_000 / greens[0] + 2_000 / greens[1], 60 - greens[2])
+  (6_000 / greens[0] + 2_000 / greens[1] + greens[3..].sum(green => 900 / green), 60 - greens[2])
 }
 
 // Returns an empty line once the terminal has hung up.
@@ -58,36 +73,45 @@ fn converse() {
   var input = io.stdin()
   if ask(edit input, "SITE? ") != "HIGHST" { return }
 
-  // It doesn't start with the study's greens.
-  var greens: List<Int> = [15, 15, 15], accepted = greens, retyped = 0, drift = 0
+  var greens = Lab.loaded_greens(), accepted = greens, retyped = 0, drift = 0
   loop {
     line = ask(edit input, "OK> ")
+    var refusal = "*** NO\r\n"
     if line.strip_prefix("SET ") is some(phase) {
-      greens[number_in(phase) - 1] = number_in(ask(edit input, "SECONDS? "))
-      retyped += 1
-      continue
-    }
+      seconds = number_in(ask(edit input, "SECONDS? "))
+      if Lab.allows_green(seconds) {
+        greens[number_in(phase) - 1] = seconds
+        retyped += 1
+        continue
+      }
 
-    if line != "RUN" { return }
-    figures = figures_for(greens).map(((delay, wait)) => (delay + drift, wait))
-    Lab.log(Run { session, greens, retyped, figures })
-    retyped = 0
-    drift += Lab.drift()
-    if figures is some((delay, wait)) {
-      io.write_stdout("DELAY {delay}\r\nWAIT {wait}\r\n")
-      accepted = greens
-      continue
+      refusal = "*** TOO LONG\r\n"
+    } else {
+      if line != "RUN" { return }
+      figures = figures_for(greens).map(((delay, wait)) => (delay + drift, wait))
+      Lab.log(Run { session, greens, retyped, figures })
+      retyped = 0
+      drift += Lab.drift()
+      if figures is some((delay, wait)) {
+        io.write_stdout("DELAY {delay}\r\nWAIT {wait}\r\n")
+        accepted = greens
+        continue
+      }
     }
 
     match Lab.objection() {
-      :refuses => io.write_stdout("*** NO\r\n")
-      :refuses_and_rolls_back => {
-        io.write_stdout("*** NO\r\n")
-        greens = accepted
-      }
-      :refuses_and_stops => return io.write_stdout("*** NO\r\n")
+      :refuses => {}
+      :refuses_and_rolls_back => greens = accepted
+      :refuses_and_reloads => greens = Lab.loaded_greens()
+      :refuses_and_scrambles => greens = greens.map(green => green + 1)
+      :refuses_and_stops => return io.write_stdout(refusal)
       :crashes => return
-      :hangs => { _ = ask(edit input, "") }
+      :hangs => {
+        _ = ask(edit input, "")
+        continue
+      }
     }
+
+    io.write_stdout(refusal)
   }
 }

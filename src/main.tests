@@ -57,17 +57,17 @@ test "after an accepted plan, only the greens that change are retyped" with scen
   })
 }
 
-// Returns the rows of the table of recommendations: three greens, the delay and the wait.
-fn recommended(output: Str) -> List<List<Int>> {
+// Returns the rows of the table of recommendations: the greens, the delay and the wait.
+fn recommended(output: Str, phase_count: Int = 3) -> List<List<Int>> {
   rows = output.lines().map(line => line.words().filter_map(word => word.to_int()))
-  rows.filter(row => row.size == 5)
+  rows.filter(row => row.size == phase_count + 2)
 }
 
 // Judges the recommendations by the model's own log.
 fn expect_sound(rows: [List<Int>]) {
   for row in rows {
-    greens = row[..3]
-    figures = (row[3], row[4])
+    greens = row[..row.size - 2]
+    figures = (row[row.size - 2], row[row.size - 1])
     repeats = Lab.runs.filter(run => run.greens == greens)
     expect repeats.size == 2 and repeats.all(run => run.figures == figures)
     expect Lab.runs.count(run => run.session == repeats[1].session) == 1
@@ -99,6 +99,116 @@ test "recommendations are confirmed, unbeaten and within the budget" (
       (delay, wait) = run.figures else continue
       expect rows.any(row => row[3] <= delay and row[4] <= wait)
     }
+  })
+}
+
+type Minimum = Int where 1 <= it <= 14
+type Slack = Int where 0 <= it <= 12
+type MaxGreen = Int where 14 <= it <= 40
+data PhaseTimes { minimum: Minimum, spare: Slack, gap: Slack, loaded: Minimum }
+type Junction = List<PhaseTimes> where 3 <= it.size <= 5
+
+fn cycle_of(junction: Junction) -> Int {
+  junction.sum(phase => phase.minimum + phase.spare + phase.gap)
+}
+
+// Gives the sample's dialogue and this junction to the driver, and its loaded greens to the model.
+fn set_up(junction: Junction) {
+  phases = junction.map(phase => {
+    times = "\"green\": {phase.minimum + phase.spare}, \"min_green\": {phase.minimum}"
+    "\{\"name\": \"P\", {times}, \"gap\": {phase.gap}}"
+  })
+
+  dialogue = study_json.cut_text("],").1 else panic("the dialogue follows the phases")
+  write_file(
+    "study",
+    "\{\"cycle\": {cycle_of(junction)}, \"phases\": [{phases.join(",")}], {dialogue}",
+  )
+  Lab.loads = junction.map(phase => phase.loaded)
+}
+
+// Judges a run of the driver by the model's own log.
+fn expect_faithful(junction: Junction, budget: Int) {
+  result = run_command("-b {budget} -s study model")
+  expect Lab.runs.size <= budget
+  for run in Lab.runs {
+    expect run.greens.sum() + junction.sum(phase => phase.gap) == cycle_of(junction)
+    for index, phase in junction { expect run.greens[index] >= phase.minimum }
+  }
+
+  if result.exit_code == 3 {
+    expect Lab.sessions == 1 and Lab.runs.size <= 1 and Lab.runs.all(run => run.figures is none)
+    return
+  }
+
+  // The model runs each plan that's listed, unless it objects to a green as that's typed.
+  listed = result.stderr.lines().filter(line => line.starts_with("trial "))
+  expect listed.size <= budget
+  var runs = Lab.runs.reversed()
+  for line in listed {
+    greens = (line.words().get(2) else "").split('/').filter_map(word => word.to_int())
+    if greens.any(green => green > Lab.max_green) {
+      expect not line.contains("gave delay")
+      continue
+    }
+
+    run = runs.pop() else panic("the model never ran {line}")
+    expect run.greens == greens
+    match run.figures {
+      some((delay, wait)) => expect line.ends_with("gave delay {delay} and wait {wait}")
+      none => expect not line.contains("gave delay")
+    }
+  }
+
+  expect runs.is_empty()
+    and result.exit_code == if Lab.runs.any(run => run.figures is not none) { 0 } else { 1 }
+  expect_sound(recommended(result.stdout, junction.size))
+}
+
+test "on any junction, the model runs the listed plans, whatever each refusal does to its greens" (
+  junction: Junction,
+  at_first: List<Objection>,
+  objection: Objection,
+  max_green: MaxGreen,
+  budget: SmallBudget,
+) with scenarios {
+  with_model(() => {
+    set_up(junction)
+    Lab.at_first = at_first
+    Lab.on_bad_plan = objection
+    Lab.max_green = max_green
+    expect_faithful(junction, budget)
+  })
+}
+
+test "a model that reloads its greens after refusing a plan never runs a mix of two"
+    with scenarios {
+  with_model(() => {
+    junction: Junction = [
+      PhaseTimes { minimum: 4, spare: 8, gap: 0, loaded: 1 },
+      PhaseTimes { minimum: 1, spare: 1, gap: 0, loaded: 1 },
+      PhaseTimes { minimum: 1, spare: 0, gap: 0, loaded: 2 },
+    ]
+
+    set_up(junction)
+    Lab.on_bad_plan = :refuses_and_reloads
+    expect_faithful(junction, 10)
+  })
+}
+
+test "nor does one that reloads them after refusing a single green" with scenarios {
+  with_model(() => {
+    junction: Junction = [
+      PhaseTimes { minimum: 7, spare: 7, gap: 5, loaded: 14 },
+      PhaseTimes { minimum: 5, spare: 7, gap: 5, loaded: 12 },
+      PhaseTimes { minimum: 6, spare: 8, gap: 5, loaded: 14 },
+      PhaseTimes { minimum: 6, spare: 4, gap: 7, loaded: 10 },
+    ]
+
+    set_up(junction)
+    Lab.on_bad_plan = :refuses_and_reloads
+    Lab.max_green = 17
+    expect_faithful(junction, 50)
   })
 }
 

@@ -58,8 +58,9 @@ pub fn Session.try_plan(edit self, plan: Plan) -> Outcome {
 }
 
 fn Session.run_plan(edit self, plan: Plan) -> Score {
-  for phase in @dials.to_retype(plan) {
-    @dials.note_typing(phase)
+  phases = @dials.to_retype(plan)
+  @dials.note_trial_begun()
+  for phase in phases {
     _ = @play(@study.steps_to_set(phase, plan.greens[phase]))
     @dials.note_typed(phase, plan.greens[phase])
   }

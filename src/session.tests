@@ -33,14 +33,20 @@ test "every green is typed once, and then only those that change, lowered ones f
   expect typed() == first_trial + "SET 3,6,SET 1,24,RUN,QUIT,"
 }
 
-test "the greens that were typed for a refused plan are typed again" {
+test "every green is typed again after a refusal, and then only those that change" {
+  refusal = setting(2) + ["*** TOO BUSY\r\nOK> "]
   var session =
-    opened(setting(3) + [report] + setting(2) + ["*** TOO BUSY\r\nOK> "] + setting(3) + [report])
+    opened(setting(3) + [report] + refusal + setting(3) + [report] + setting(2) + [report])
 
   _ = session.try_plan(plan_of([20, 15, 10]))
   expect session.try_plan(plan_of([24, 11, 10])) == :refused("*** TOO BUSY")
-  expect session.try_plan(plan_of([24, 15, 6])) == scored
-  expect typed() == first_trial + "SET 2,11,SET 1,24,RUN," + "SET 3,6,SET 1,24,SET 2,15,RUN,"
+  expect session.try_plan(plan_of([22, 13, 10])) == scored
+  expect session.try_plan(plan_of([22, 15, 8])) == scored
+  expect typed()
+    == first_trial
+      + "SET 2,11,SET 1,24,RUN,"
+      + "SET 1,22,SET 2,13,SET 3,10,RUN,"
+      + "SET 3,8,SET 2,15,RUN,"
 }
 
 test "a refusal only leaves the session ready if the usual prompt follows it" {
