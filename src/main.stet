@@ -8,7 +8,17 @@ import ./explore { explore }
 import ./history { Budget, Trial }
 import ./pty { Launch }
 import ./report
+import ./session { Session }
 import ./study { Study }
+
+// Between a session's opening and its end, all that's typed goes through the two functions that
+// keep track of the model's greens.
+claim never uses pty.Pty.type_line except [
+  Session.open,
+  Session.set_green,
+  Session.run_model,
+  Session.close,
+]
 
 type Timeout = Duration where it > 0s, "has to be more than 0s"
 

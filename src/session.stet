@@ -2,7 +2,7 @@
 import ./dials { Dials }
 import ./figures
 import ./history { Figure, Outcome, Score }
-import ./plan { Plan }
+import ./plan { Plan, Seconds }
 import ./pty { Launch, Pty, PtyError }
 import ./study { Dialogue, Step, Study }
 
@@ -11,7 +11,21 @@ pub type Session {
   pty: Pty,
   dials: Dials,
   pub readonly is_ready: Bool = true,  // It's known to be waiting at its usual prompt.
+
+  // For proofs: the greens that the model is bound to hold. All that's assumed of a model is that
+  // it keeps a green that it has taken, until that's retyped or there's a setback. Only `set_green`
+  // and `run_model` keep this up, and they do so without looking at `dials`.
+  held: ProofOnly<List<Seconds?>>,
 }
+  claim @held.size == @dials.greens.size
+  // The driver's record is right whenever it's relied on.
+  claim @dials.is_in_doubt or holds_greens(@held, @dials.greens)
+
+spec fn holds_greens(held: [Seconds?], greens: [Seconds]) -> Bool {
+  held.size == greens.size and every phase in 0..greens.size { held[phase] == greens[phase] }
+}
+
+spec fn nothing_held(greens: [Seconds]) -> [Seconds?] { greens.map(_ => none) }
 
 // Why the model didn't do as it was asked.
 type Setback = refused(words: Text, is_ready: Bool) | broke_down(Text)
@@ -20,7 +34,13 @@ pub data OpenError { reason: Text }
 
 pub fn Session.open(study: Study, launch: Launch) -> Session {
   pty = Pty.start(launch) catch e { fail OpenError { reason: describe(e) } }
-  var session = Session { study, pty, dials: Dials(study.start) }
+  var session = Session {
+    study,
+    pty,
+    dials: Dials(study.start),
+    held: proof_only(nothing_held(study.start.greens)),
+  }
+
   session.play_opening() catch setback {
     session.pty.hang_up()
     fail OpenError {
@@ -46,6 +66,17 @@ fn Session.play_opening(edit self) {
 pub fn Session.try_plan(edit self, plan: Plan) -> Outcome {
   require @is_ready
 
+  // The model is run at most once, and there are only figures if they're that run's.
+  claim Session.run_model.calls.size <= 1
+  claim before Session.run_model(_, meant) { meant == plan }
+  claim if result is :scored(score) { Session.run_model returned score }
+
+  // Once a plan has been accepted, the next trial only types the greens that differ from it.
+  claim if result is :scored(_) { not @dials.is_in_doubt and @dials.greens == plan.greens }
+  claim before Session.set_green(_, phase, green) {
+    old @dials.is_in_doubt or (old @dials.greens).get(phase) != green
+  }
+
   score = @run_plan(plan) catch setback {
     @is_ready = setback is :refused(_, true)
     return match setback {
@@ -58,19 +89,64 @@ pub fn Session.try_plan(edit self, plan: Plan) -> Outcome {
 }
 
 fn Session.run_plan(edit self, plan: Plan) -> Score {
+  claim if succeeds { not @dials.is_in_doubt and @dials.greens == plan.greens }
+
   phases = @dials.to_retype(plan)
   @dials.note_trial_begun()
-  for phase in phases {
-    _ = @play(@study.steps_to_set(phase, plan.greens[phase]))
+  for done, phase in phases {
+    invariant @dials.is_in_doubt and @dials.greens.size == plan.greens.size
+    invariant every other in 0..plan.greens.size {
+      phases[done..].has(other)
+        or (@held[other] == plan.greens[other] and @dials.greens[other] == plan.greens[other])
+    }
+
+    @set_green(phase, plan.greens[phase])
     @dials.note_typed(phase, plan.greens[phase])
   }
 
+  score = @run_model(plan)
+  @dials.note_accepted()
+  score
+}
+
+fn Session.set_green(edit self, phase: Size, green: Seconds) {
+  proved require @dials.is_in_doubt and phase < @held.size
+  claim @dials == old @dials
+  claim before Session.play(_, steps) { steps == (old @study).steps_to_set(phase, green) }
+  claim if succeeds { Session.play returned _ }
+  claim if succeeds {
+    every other in 0..@held.size {
+      @held[other] == if other == phase { some(green) } else { (old @held)[other] }
+    }
+  }
+
+  spec before = @held
+  @held = proof_only(nothing_held(@dials.greens))
+  _ = @play(@study.steps_to_set(phase, green))
+  @held = proof_only(before[..phase] + [some(green)] + before[phase + 1..])
+}
+
+fn Session.run_model(edit self, plan: Plan) -> Score {
+  // The model is never run unless it holds exactly this plan's greens.
+  proved require holds_greens(@held, plan.greens)
+  proved require @dials.is_in_doubt
+  claim @dials == old @dials and if succeeds { @held == old @held }
+  claim before Session.play(_, steps) {
+    steps == old @study.dialogue.run and Session.play never called
+  }
+
+  claim if succeeds {
+    any Session.play returned reply { read_report(reply, @study, plan) returns result }
+  }
+
+  spec before = @held
+  @held = proof_only(nothing_held(@dials.greens))
   report = @play(@study.dialogue.run)
   score = read_report(report, @study, plan) catch figures.FigureError(e) {
     fail Setback.broke_down(e.text())
   }
 
-  @dials.note_accepted()
+  @held = proof_only(before)
   score
 }
 
