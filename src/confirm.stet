@@ -1,7 +1,7 @@
 // Repeats each plan on the front in a session of its own, and decides which to recommend. A long
 // session can go wrong unseen, as when a model carries queues over from one run to the next.
 import ./history { History, Tradeoff, Trial, bears_out, beats }
-import ./plan { Plan }
+import ./plan { Plan, is_same_junction }
 import ./pty { Launch }
 import ./session { Session }
 import ./study { Study }
@@ -21,6 +21,7 @@ pub fn run_confirmations(
 ) -> List<Trial> {
   claim result.size == history.front.size
   claim Session.try_plan.calls.size <= history.front.size
+  claim before Session.try_plan(_, plan) { is_same_junction(plan, history.start) }
 
   var confirmations = List<Trial>()
   for index, tradeoff in history.front {

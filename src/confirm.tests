@@ -9,7 +9,7 @@ fn scored(vehicle_delay: Figure, pedestrian_wait: Figure) -> Outcome {
 }
 
 fn two_tradeoffs() -> History {
-  var history = History(10)
+  var history = History(trial(0, :refused("")).plan, 10)
   _ = history.record(trial(1, scored(10, 40)))
   _ = history.record(trial(2, scored(20, 30)))
   history

@@ -1,5 +1,6 @@
 // Runs the search against the model, in one session for as long as that lasts.
 import ./history { Budget, History, Trial }
+import ./plan { is_same_junction }
 import ./pty { Launch }
 import ./search { Search }
 import ./session { Session }
@@ -17,6 +18,9 @@ pub fn explore(
   budget: Budget,
   on_trial: fn(Int, Trial),
 ) -> Exploration {
+  claim before Session.try_plan(_, plan) { is_same_junction(plan, study.start) }
+  claim if succeeds { result.history.start == study.start }
+
   // Every trial that the model is given is charged to the budget.
   claim if succeeds {
     result.history.budget == budget and Session.try_plan.calls.size == result.history.trials.size
@@ -29,7 +33,7 @@ pub fn explore(
     fail FalseStart { reason }
   }
 
-  var history = History(budget), search = Search(study.start)
+  var history = History(study.start, budget), search = Search(study.start)
   on_trial(1, first)
   _ = history.record(first)
 

@@ -1,5 +1,5 @@
 // The record of a search: every trial so far, and the best tradeoffs among them.
-import ./plan { Plan, Seconds }
+import ./plan { Plan, Seconds, is_same_junction }
 
 // A number that the model printed. Less is better.
 pub type Figure = Decimal(9)
@@ -32,11 +32,14 @@ pub spec fn bears_out(trial: Trial, tradeoff: Tradeoff) -> Bool {
 }
 
 pub type History {
+  pub readonly start: Plan,
   pub readonly budget: Budget,
   pub readonly trials: List<Trial> = [],
   pub readonly front: List<Tradeoff> = [],  // in order of vehicle delay
   tried: Set<List<Seconds>> = Set(),
 }
+  // Every plan has the starting plan's cycle, minimums and gaps.
+  claim every trial in @trials { is_same_junction(trial.plan, @start) }
   // There's always enough budget left to confirm the whole front.
   claim @trials.size + @front.size <= @budget
   // Each tradeoff comes from a trial, and no trial beats it.
@@ -61,7 +64,7 @@ pub type History {
     every j in 0..i { @trials[i].plan.greens != @trials[j].plan.greens }
   }
 
-pub fn History.new(budget: Budget) -> History { History { budget } }
+pub fn History.new(start: Plan, budget: Budget) -> History { History { start, budget } }
 
 // Returns the budget that's neither spent nor set aside for a confirmation.
 pub fn History.budget_left(self) -> Int { @budget - @trials.size - @front.size }
@@ -74,7 +77,8 @@ pub fn History.has_tried(self, plan: Plan) -> Bool { @tried.has(plan.greens) }
 // Returns whether the trial joined the front. Of two that tie, the earlier one stays.
 pub fn History.record(edit self, trial: Trial) -> Bool {
   proved require @can_afford_trial() and not @has_tried(trial.plan)
-  claim @trials == old @trials + [trial] and @budget == old @budget
+  proved require is_same_junction(trial.plan, @start)
+  claim @trials == old @trials + [trial] and @budget == old @budget and @start == old @start
 
   var has_joined = false
   if trial.outcome is :scored(score) and not @front.any(best => best.score.is_as_good_as(score)) {

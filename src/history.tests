@@ -12,7 +12,7 @@ fn History.add(edit self, outcome: Outcome) -> Bool {
 fn History.front_numbers(self) -> List<Int> { @front.map(best => Int(best.plan.greens[0])) }
 
 test "the front keeps the unbeaten trials, in order of vehicle delay" {
-  var history = History(100)
+  var history = History(numbered_plan(0), 100)
   expect history.add(:scored(score_of(30, 30)))
   expect history.add(:scored(score_of(10, 50)))
   expect not history.add(:scored(score_of(31, 31)))
@@ -25,13 +25,13 @@ test "the front keeps the unbeaten trials, in order of vehicle delay" {
 }
 
 test "a refused plan is remembered" {
-  var history = History(100)
+  var history = History(numbered_plan(0), 100)
   _ = history.add(:refused("no"))
   expect history.has_tried(numbered_plan(0)) and not history.has_tried(numbered_plan(1))
 }
 
 test "each plan on the front sets aside a trial for its confirmation" {
-  var history = History(5)
+  var history = History(numbered_plan(0), 5)
   _ = history.add(:scored(score_of(1, 2)))
   expect history.can_afford_trial()
   _ = history.add(:scored(score_of(2, 1)))
@@ -41,7 +41,7 @@ test "each plan on the front sets aside a trial for its confirmation" {
 type Small = Int where 0 <= it <= 5
 
 test "the front matches a comparison of every pair" (pairs: List<(Small, Small)>) {
-  var history = History(10_000), expected = List<Int>()
+  var history = History(numbered_plan(0), 10_000), expected = List<Int>()
   for index, (delay, wait) in pairs {
     _ = history.add(:scored(score_of(delay, wait)))
     is_beaten = pairs.any(other => other.0 <= delay and other.1 <= wait and other != (delay, wait))

@@ -6,10 +6,29 @@ import system
 import ./confirm
 import ./explore { explore }
 import ./history { Budget, Trial }
+import ./plan { Plan, is_same_junction }
 import ./pty { Launch }
 import ./report
 import ./session { Session }
 import ./study { Study }
+
+// For claims: the plan's greens fill the cycle of the study that was read, along with that study's
+// gaps, and keep its minimums.
+spec fn suits_study(plan: Plan) -> Bool {
+  any Study.parse returned study {
+    is_same_junction(plan, study.start)
+      and plan.greens.sum() + study.start.gaps.sum() == study.start.cycle
+      and plan.greens.size == study.start.minimums.size
+      and every phase, minimum in study.start.minimums { plan.greens[phase] >= minimum }
+  }
+}
+
+// Every plan that's tried or recommended suits the study.
+claim before Session.try_plan(_, plan) { suits_study(plan) }
+
+claim before report.results(_, _, verdict) {
+  every best in verdict.recommended { suits_study(best.plan) }
+}
 
 // Between a session's opening and its end, all that's typed goes through the two functions that
 // keep track of the model's greens.

@@ -14,6 +14,11 @@ pub type Plan {
   claim @greens.sum() + @gaps.sum() == @cycle
   claim every phase in 0..@greens.size { @greens[phase] >= @minimums[phase] }
 
+// For claims: the plans differ in nothing but their greens.
+pub spec fn is_same_junction(plan: Plan, other: Plan) -> Bool {
+  plan.cycle == other.cycle and plan.minimums == other.minimums and plan.gaps == other.gaps
+}
+
 pub type PlanError = below_minimum(phase: Size) | wrong_total(total: Int)
 
 pub fn Plan.new(cycle: Seconds, greens: [Seconds], minimums: [Seconds], gaps: [Seconds]) -> Plan {

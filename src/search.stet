@@ -2,7 +2,7 @@
 // from one phase to another. The step starts large and is halved down to one second, and each size
 // gets an equal share of the budget that's left.
 import ./history { Figure, History, Tradeoff }
-import ./plan { Plan, Seconds }
+import ./plan { Plan, Seconds, is_same_junction }
 
 pub data Move { from: Size, to: Size }
 
@@ -37,6 +37,7 @@ fn step_sizes(plan: Plan) -> List<Size> {
 // Returns none once every move of every size has been tried from every plan on the front.
 pub fn Search.propose(edit self, history: History) -> Proposal? {
   claim if result is some(proposal) { not history.has_tried(proposal.plan) }
+  claim if result is some(proposal) { is_same_junction(proposal.plan, history.start) }
 
   if @has_spent_share(history) { @start_next_stage() }
   while @stages_to_come() > 0 {
@@ -81,6 +82,7 @@ fn Search.start_next_stage(edit self) {
 // Returns the most promising move of this size that leads to an untried plan.
 fn Search.best_move(self, history: History, step: Size) -> Proposal? {
   claim if result is some(proposal) { not history.has_tried(proposal.plan) }
+  claim if result is some(proposal) { is_same_junction(proposal.plan, history.start) }
 
   moves = @moves_by_promise()
   var best: Proposal? = none, best_promise = -1.0
@@ -116,6 +118,8 @@ fn Search.moves_by_promise(self) -> List<(Move, F64)> {
 // Returns the plans to move from, each with the room that there is around it. Until the model has
 // accepted a plan, the search spreads out from those that it didn't.
 fn bases(history: History) -> List<(Plan, F64)> {
+  claim every base in result { is_same_junction(base.0, history.start) }
+
   front = history.front
   if front.is_empty() { return history.trials.map(trial => (trial.plan, 1.0)) }
   List.filled_by(front.size, index => (front[index].plan, room_around(front, index)))

@@ -16,7 +16,7 @@ fn busy_junction(greens: [Seconds]) -> Outcome {
 fn starting_at(greens: [Seconds]) -> Plan { Plan(100, greens, [7, 7, 7, 7], [5, 5, 5, 5]) }
 
 fn searched(start: Plan, budget: Budget, model: fn([Seconds]) -> Outcome) -> History {
-  var history = History(budget), search = Search(start)
+  var history = History(start, budget), search = Search(start)
   _ = history.record(Trial { plan: start, outcome: model(start.greens) })
   while history.can_afford_trial() and search.propose(history) is some(proposal) {
     expect not history.trials.any(trial => trial.plan == proposal.plan)

@@ -48,6 +48,10 @@ pub data Study { phases: List<Phase>, start: Plan, dialogue: Dialogue }
 pub data InvalidStudy { reason: Text }
 
 pub fn Study.parse(source: [u8]) -> Study {
+  claim if succeeds {
+    any json.decode_strict<StudyFile> returned file { has_timings_of(result.start, file) }
+  }
+
   file = json.decode_strict<StudyFile>(source) catch e { fail InvalidStudy { reason: "{e}" } }
   if file.phases.is_empty() { fail InvalidStudy { reason: "there are no phases" } }
 
@@ -62,6 +66,16 @@ pub fn Study.parse(source: [u8]) -> Study {
   }
 
   Study { phases, start: starting_plan(file), dialogue: file.dialogue }
+}
+
+spec fn has_timings_of(plan: Plan, file: StudyFile) -> Bool {
+  plan.cycle == file.cycle
+    and plan.greens.size == file.phases.size
+    and every index, phase in file.phases {
+      plan.greens.get(index) == phase.green
+        and plan.minimums.get(index) == phase.min_green
+        and plan.gaps.get(index) == phase.gap
+    }
 }
 
 fn starting_plan(file: StudyFile) -> Plan {
