@@ -26,6 +26,28 @@ pub fn explore(
     result.history.budget == budget and Session.try_plan.calls.size == result.history.trials.size
   }
 
+  claim before Session.try_plan { Session.try_plan.calls.size < budget }
+
+  // The history has all of the model's answers, each beside its own plan, and nothing else.
+  claim if succeeds {
+    every Session.try_plan(_, plan) returned outcome {
+      any trial in result.history.trials { trial.plan == plan and trial.outcome == outcome }
+    }
+  }
+
+  claim if succeeds {
+    every trial in result.history.trials {
+      any Session.try_plan(_, plan) returned outcome {
+        trial.plan == plan and trial.outcome == outcome
+      }
+    }
+  }
+
+  // The model is never given the same greens twice.
+  claim before Session.try_plan(_, plan) {
+    every Session.try_plan(_, earlier) returned _ { earlier.greens != plan.greens }
+  }
+
   var session = Session.open(study, launch) catch e { fail FalseStart { reason: e.reason } }
   first = Trial { plan: study.start, outcome: session.try_plan(study.start) }
   if first.outcome is :unanswered(reason) {
