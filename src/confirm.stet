@@ -23,6 +23,12 @@ pub fn run_confirmations(
   claim Session.try_plan.calls.size <= history.front.size
   claim before Session.try_plan(_, plan) { is_same_junction(plan, history.start) }
 
+  // Each confirmation comes from a session of its own, and none of the model's answers is left out.
+  claim every trial in result { try_afresh returned trial }
+  claim every Session.try_plan(_, plan) returned outcome {
+    any trial in result { trial.plan == plan and trial.outcome == outcome }
+  }
+
   var confirmations = List<Trial>()
   for index, tradeoff in history.front {
     trial = try_afresh(study, launch, tradeoff.plan)
@@ -37,6 +43,10 @@ fn try_afresh(study: Study, launch: Launch, plan: Plan) -> Trial {
   claim before Session.try_plan { Session.open returned _ }
   claim Session.try_plan.calls.size <= 1
   claim result.plan == plan
+  claim every Session.try_plan(_, tried) returned outcome {
+    tried == plan and outcome == result.outcome
+  }
+
   claim if result.outcome is :scored(_) {
     any Session.try_plan(_, tried) returned outcome { tried == plan and outcome == result.outcome }
   }

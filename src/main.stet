@@ -5,7 +5,7 @@ import io
 import system
 import ./confirm
 import ./explore { explore }
-import ./history { Budget, Trial }
+import ./history { Budget, Trial, bears_out, beats }
 import ./plan { Plan, is_same_junction }
 import ./pty { Launch }
 import ./report
@@ -29,6 +29,39 @@ claim before Session.try_plan(_, plan) { suits_study(plan) }
 claim before report.results(_, _, verdict) {
   every best in verdict.recommended { suits_study(best.plan) }
 }
+
+// Nothing that the model answered, in any session, beats a recommended plan.
+claim before report.results(_, _, verdict) {
+  every Session.try_plan(_, plan) returned outcome {
+    every best in verdict.recommended { not beats(Trial { plan, outcome }, best.score) }
+  }
+}
+
+// A recommended plan's figures are what the model answered for it in a fresh session.
+claim before report.results(_, _, verdict) {
+  every best in verdict.recommended {
+    any confirm.try_afresh returned trial { bears_out(trial, best) }
+  }
+}
+
+// No trial comes after the results, which couldn't take account of it.
+claim before Session.try_plan { report.results never called }
+
+// The search and the confirmations together stay within the budget that was asked for.
+claim before Session.try_plan {
+  any cli.read<Options> returned options { Session.try_plan.calls.size < options.budget }
+}
+
+// The outcome that's listed beside a plan is the model's answer for that plan.
+claim before report.trial_line(_, trial) {
+  trial.outcome is :unanswered(_)
+    or any Session.try_plan(_, plan) returned outcome {
+      plan == trial.plan and outcome == trial.outcome
+    }
+}
+
+// The model is only run in a trial.
+claim never uses Session.run_model except [Session.try_plan]
 
 // Between a session's opening and its end, all that's typed goes through the two functions that
 // keep track of the model's greens.
