@@ -23,6 +23,7 @@ pub port Lab {
   objection() -> Objection
   drift() -> Int
   log(run: Run)
+  log_quit(session: Int)
 }
 
 pub shared type FakeLab {
@@ -34,6 +35,7 @@ pub shared type FakeLab {
   pub licenses: Int = 1_000,
   pub sessions: Int = 0,
   pub runs: List<Run> = [],
+  pub quits: List<Int> = [],  // the sessions that were asked to quit
 }
 
 pub FakeLab is Lab {
@@ -48,6 +50,7 @@ pub FakeLab is Lab {
   fn objection(edit self) -> Objection { @at_first.pop() else @on_bad_plan }
   fn drift(self) -> Int { @delay_per_run }
   fn log(edit self, run: Run) { @runs.push(run) }
+  fn log_quit(edit self, session: Int) { @quits.push(session) }
 }
 
 pub fn figures_for(greens: [Int]) -> (Int, Int)? {
@@ -87,6 +90,7 @@ fn converse() {
 
       refusal = "*** TOO LONG\r\n"
     } else {
+      if line == "QUIT" { Lab.log_quit(session) }
       if line != "RUN" { return }
       figures = figures_for(greens).map(((delay, wait)) => (delay + drift, wait))
       Lab.log(Run { session, greens, retyped, figures })

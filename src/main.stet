@@ -60,6 +60,11 @@ claim before report.trial_line(_, trial) {
     }
 }
 
+// Each copy of the model is stopped before the next is started. main claims that the last one is.
+claim before exec.start {
+  after exec.start returned :started(_) { exec.stop returned _ }
+}
+
 // The model is only run in a trial.
 claim never uses Session.run_model except [Session.try_plan]
 
@@ -107,6 +112,8 @@ fn show_progress(options: Options, number: Int, trial: Trial) {
 }
 
 fn main() -> u8 {
+  claim after exec.start returned :started(_) { exec.stop returned _ }
+
   options = cli.read<Options>("dials") catch e { return cli.report(e) }
   source = io.read(options.study.path()) catch e { return complain(exit_bad_input, "{e}") }
   study = Study.parse(source) catch e {

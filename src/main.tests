@@ -57,6 +57,13 @@ test "after an accepted plan, only the greens that change are retyped" with scen
   })
 }
 
+test "each session is asked to quit" with scenarios {
+  with_model(() => {
+    _ = run_command("-b 10 -s study model")
+    expect Lab.sessions == 4 and Lab.quits == [1, 2, 3, 4]
+  })
+}
+
 // Returns the rows of the table of recommendations: the greens, the delay and the wait.
 fn recommended(output: Str, phase_count: Int = 3) -> List<List<Int>> {
   rows = output.lines().map(line => line.words().filter_map(word => word.to_int()))

@@ -62,6 +62,13 @@ test "a refusal only leaves the session ready if the usual prompt follows it" {
   expect session.is_ready == is_ready
 }
 
+test "a model that's still asking for a green isn't told to quit, which it could take for one" {
+  var session = opened(["SECONDS? ", "*** NO\r\nSECONDS? ", "", ""])
+  _ = session.try_plan(plan_of([20, 15, 10]))
+  session.close()
+  expect typed() == "HIGHST,SET 1,20,"
+}
+
 test "a crash, a hang or a report without its figures gives no answer" {
   (replies, reason) = each(
     (

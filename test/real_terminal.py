@@ -13,7 +13,7 @@ MODEL = Path(__file__).resolve().parent / "awkward_model.py"
 TOP = os.getcwd()
 
 
-def start(habit, options, phase_count=3):
+def start(habit, options, phase_count=3, **dialogue):
     os.chdir(tempfile.mkdtemp(dir=TOP))
     study = {
         "cycle": 25 * phase_count,
@@ -25,6 +25,7 @@ def start(habit, options, phase_count=3):
             "refusals": [],
             "vehicle_delay": ["DELAY #"],
             "pedestrian_wait": ["WAIT #"],
+            **dialogue,
         },
     }
     Path("study.json").write_text(json.dumps(study))
@@ -78,13 +79,21 @@ assert finish(start("teletype", "-b 20")) == finish(start("plain", "-b 20"))
 for habit, options in [("crashes", "-b 20"), ("floods", "-b 5 --timeout 60s"), ("clings", "-b 5 --timeout 3s")]:
     assert " 0 unanswered" not in finish(start(habit, options)), habit
 
-# Nor is anything left if the driver is stopped while the model hangs.
-for stop in [signal.SIGTERM, signal.SIGKILL]:
+# Nor is anything left if the study doesn't fit the model's first prompt, or its first report.
+for mistake in [{"prompt": "OK>"}, {"pedestrian_wait": ["PEDS #"]}]:
+    assert start("clings", "--timeout 3s", **mistake).wait(timeout=100) == 3
+    assert not survivors()
+
+# Or if the driver is stopped while the model hangs, and then it recommends nothing.
+for stop in [signal.SIGINT, signal.SIGHUP, signal.SIGTERM]:
+    signal.signal(stop, signal.SIG_DFL)  # The driver would inherit a signal that's ignored here.
+for stop in [signal.SIGINT, signal.SIGHUP, signal.SIGTERM, signal.SIGKILL]:
     driver = start("clings", "")
     wait_for(Path("hangs").exists)
     driver.send_signal(stop)
     assert driver.wait() == -stop
     wait_for(lambda: not survivors())
+    assert driver.stdout.read() == ""
 
 # A junction and a budget far larger than real ones.
 finish(start("plain", "-b 5000", phase_count=16))
