@@ -33,6 +33,7 @@ pub shared type FakeLab {
   pub max_green: Int = 1_000,  // It objects to a longer one as soon as that's typed.
   pub delay_per_run: Int = 0,  // A model with a memory adds this for each earlier run of a session.
   pub licenses: Int = 1_000,
+  pub gets_more_licenses: Bool = false,  // after it has once failed to start
   pub sessions: Int = 0,
   pub runs: List<Run> = [],
   pub quits: List<Int> = [],  // the sessions that were asked to quit
@@ -40,7 +41,11 @@ pub shared type FakeLab {
 
 pub FakeLab is Lab {
   fn start_session(edit self) -> Int? {
-    if @sessions == @licenses { return none }
+    if @sessions == @licenses {
+      if @gets_more_licenses { @licenses += 1_000 }
+      return none
+    }
+
     @sessions += 1
     @sessions
   }

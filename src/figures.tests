@@ -14,6 +14,8 @@ expect total(report, ["ARM * * #"]) fails :repeated(_)
 expect total(report, ["ARM 2 * #"]) fails :missing(_)
 expect total(report, ["QUEUE * #"]) fails :missing(_)  // A pattern doesn't span lines.
 expect total("A 9e9 B 9e9", ["A #", "B #"]) fails :too_large
+expect total("A 1.0000000006 B 1.0000000004", ["A #"]) == 1.000000001
+expect total("A 1.0000000006 B 1.0000000004", ["B #"]) == 1
 
 test "a figure may be written as Fortran does" {
   expect total("DELAY {each("12.5", "+12.50", "0.125E+02", ".125D+02", "125.e-1")}", ["DELAY #"])

@@ -285,6 +285,18 @@ test "if the model can't be restarted, what was found is shown but not recommend
   })
 }
 
+test "a search that was cut short exits with 1, even if its plans are confirmed" with scenarios {
+  with_model(() => {
+    Lab.on_bad_plan = :crashes
+    Lab.licenses = 1
+    Lab.gets_more_licenses = true
+    result = run_command("-s study model")
+    expect result.exit_code == 1 and not result.stdout.contains("Withheld")
+    expect not recommended(result.stdout).is_empty()
+    expect_sound(recommended(result.stdout))
+  })
+}
+
 test "bad options and studies exit with 2, and don't start the model" with scenarios {
   with_model(() => {
     write_file("long", study_json.replace(`"cycle": 60`, `"cycle": 61`))

@@ -1,3 +1,36 @@
+import ./plan { Plan }
+import ./samples { study_json }
+
 expect with_places(12.5, 2) == "12.50"
 expect with_places(120, 0) == "120"
 expect with_places(0.000000001, 9) == "0.000000001"
+
+fn tradeoff(main: Int, vehicle_delay: Figure, pedestrian_wait: Figure) -> Tradeoff {
+  plan = Plan(60, [main, 35 - main, 10], [7, 7, 6], [5, 4, 6])
+  Tradeoff { plan, score: Score { vehicle_delay, pedestrian_wait } }
+}
+
+type MainGreen = Int where 7 <= it <= 28
+type Places = Int where 0 <= it <= 9
+data Printed { digits: u32, places: Places }
+
+fn Printed.figure(self) -> Figure { Figure.units(Int(@digits) * 10.pow(9 - @places)) }
+
+test "each row has its own greens and its exact figures" (
+  rows: List<(MainGreen, Printed, Printed)>,
+) {
+  tradeoffs = rows.map(((main, delay, wait)) => tradeoff(main, delay.figure(), wait.figure()))
+  lines = table_of(Study.parse(study_json), tradeoffs).lines()
+  expect lines.size == 1 + rows.size
+  for index, (main, delay, wait) in rows {
+    cells = lines[index + 1].words().map(word => Figure.read(word))
+    expect cells == [Figure(main), Figure(35 - main), Figure(10), delay.figure(), wait.figure()]
+  }
+}
+
+test "a plan that's withheld names the one whose confirmation beat it" {
+  other = tradeoff(21, 9, 30)
+  doubt = confirm.Doubt.beaten_by(Trial { plan: other.plan, outcome: :scored(other.score) })
+  expect withheld_line(Withheld { tradeoff: tradeoff(20, 10, 40), doubt })
+    == "20/15/10 gave delay 10 and wait 40, but in a fresh session 21/14/10 gave delay 9 and wait 30"
+}

@@ -95,3 +95,43 @@ test "figures for greens other than those typed aren't accepted" {
   expect session.try_plan(plan_of([24, 15, 6]))
     == :unanswered("the model gave Main 22 s of green, and not 24 s")
 }
+
+test "each phase's green is checked by its id, whether the model used more or less" {
+  source = study_json
+    .replace(`"refusals"`, `"green_used": "G{phase} #", "refusals"`)
+    .replace(`"name": "Side"`, `"name": "Side", "id": "B"`)
+  (used, outcome): (Str, Outcome) = each(
+    ("G1 20 GB 15 G3 10", scored),
+    ("G1 20 GB 16 G3 10", :unanswered("the model gave Side 16 s of green, and not 15 s")),
+    ("G1 20 GB 15 G3 9.5", :unanswered("the model gave Walk 9.5 s of green, and not 10 s")),
+    ("G1 20 GB 15", :unanswered(`the reply has no figure that matches "G3 #"`)),
+  )
+
+  var session = opened(setting(3) + ["{used} {report}"], source)
+  expect session.try_plan(plan_of([20, 15, 10])) == outcome
+}
+
+test "a report may be spread over the replies to several steps" {
+  source = study_json.replace(`{"type": "RUN"}`, `{"type": "RUN", "until": "MORE?"}, {"type": "Y"}`)
+  var session = opened(setting(3) + ["DELAY 12.5\r\nMORE? ", "WAIT 30\r\nOK> "], source)
+  expect session.try_plan(plan_of([20, 15, 10])) == scored
+}
+
+test "figures that were printed while a green was set aren't taken for the plan's" {
+  var session = opened(setting(2) + ["SECONDS? ", "DELAY 1\r\nWAIT 1\r\nOK> ", report])
+  expect session.try_plan(plan_of([20, 15, 10])) == scored
+}
+
+test "any of the phrases is a refusal, even beside figures" {
+  source = study_json.replace(`["***"]`, `["***", "INVALID"]`)
+  words = each("*** NO", "RESULTS INVALID")
+  var session = opened(setting(3) + ["{words}\r\n{report}"], source)
+  expect session.try_plan(plan_of([20, 15, 10])) == :refused(words)
+}
+
+test "a question that ends like the usual prompt doesn't leave a refusing model ready" {
+  source = study_json.replace(`"prompt": "OK>"`, `"prompt": ">"`).replace("SECONDS?", "SECONDS>")
+  var session = opened(["SECONDS> ", "*** NO\r\nSECONDS> ", ""], source)
+  expect session.try_plan(plan_of([20, 15, 10])) == :refused("*** NO")
+  expect not session.is_ready
+}

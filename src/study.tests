@@ -20,6 +20,11 @@ test "the model knows a phase by its id, or else by its number" {
   expect study.steps_to_set(2, 9)[0].line == "SET 3"
 }
 
+test "a question may name the phase" {
+  study = Study.parse(study_json.replace("SECONDS?", `GREEN {phase}?`))
+  expect study.steps_to_set(1, 9)[0].until == "GREEN 2?"
+}
+
 test "timings that break a rule are refused" {
   expect reason_after(`"cycle": 60`, `"cycle": 61`)
     == "the greens and gaps add up to 60 s, but the cycle is 61 s"
