@@ -25,7 +25,7 @@ spec fn holds_greens(held: [Seconds?], greens: [Seconds]) -> Bool {
   held.size == greens.size and every phase in 0..greens.size { held[phase] == greens[phase] }
 }
 
-spec fn nothing_held(greens: [Seconds]) -> [Seconds?] { greens.map(_ => none) }
+spec fn nothing_held(phase_count: Int) -> [Seconds?] { range_list(0, phase_count).map(_ => none) }
 
 // Why the model didn't do as it was asked.
 type Setback = refused(words: Text, is_ready: Bool) | broke_down(Text)
@@ -33,12 +33,14 @@ type Setback = refused(words: Text, is_ready: Bool) | broke_down(Text)
 pub data OpenError { reason: Text }
 
 pub fn Session.open(study: Study, launch: Launch) -> Session {
+  claim before Session.play(_, steps) { steps == study.dialogue.opening }
+
   pty = Pty.start(launch) catch e { fail OpenError { reason: describe(e) } }
   var session = Session {
     study,
     pty,
     dials: Dials(study.start),
-    held: proof_only(nothing_held(study.start.greens)),
+    held: proof_only(nothing_held(study.start.greens.size)),
   }
 
   session.play_opening() catch setback {
@@ -66,10 +68,11 @@ fn Session.play_opening(edit self) {
 pub fn Session.try_plan(edit self, plan: Plan) -> Outcome {
   require @is_ready
 
-  // The model is run at most once, and there are only figures if they're that run's.
+  // The model is run at most once, and the result has figures just if that run gave them.
   claim Session.run_model.calls.size <= 1
   claim before Session.run_model(_, meant) { meant == plan }
   claim if result is :scored(score) { Session.run_model returned score }
+  claim every Session.run_model returned score { result == :scored(score) }
 
   // Once a plan has been accepted, the next trial only types the greens that differ from it.
   claim if result is :scored(_) { not @dials.is_in_doubt and @dials.greens == plan.greens }
@@ -121,7 +124,7 @@ fn Session.set_green(edit self, phase: Size, green: Seconds) {
   }
 
   spec before = @held
-  @held = proof_only(nothing_held(@dials.greens))
+  @held = proof_only(nothing_held(@held.size))
   _ = @play(@study.steps_to_set(phase, green))
   @held = proof_only(before[..phase] + [some(green)] + before[phase + 1..])
 }
@@ -140,7 +143,7 @@ fn Session.run_model(edit self, plan: Plan) -> Score {
   }
 
   spec before = @held
-  @held = proof_only(nothing_held(@dials.greens))
+  @held = proof_only(nothing_held(@held.size))
   report = @play(@study.dialogue.run)
   score = read_report(report, @study, plan) catch figures.FigureError(e) {
     fail Setback.broke_down(e.text())
@@ -236,6 +239,8 @@ fn describe_silence(cause: PtyError, prompt: Str, reply: Str) -> Text {
 
 // Asks the model to quit, so that it can release its license or its scratch files.
 pub fn Session.close(take self) {
+  claim before Session.play(_, steps) { steps == @study.dialogue.quit }
+
   // A model that quits never shows another prompt, so a setback is what's expected here.
   if @is_ready {
     _ = @play(@study.dialogue.quit) catch _ {}
