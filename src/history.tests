@@ -6,7 +6,12 @@ fn score_of(delay: Int, wait: Int) -> Score {
 }
 
 fn History.add(edit self, outcome: Outcome) -> Bool {
-  @record(Trial { plan: numbered_plan(@trials.size), outcome })
+  plan = numbered_plan(@trials.size)
+  if not @can_afford_trial() or @has_tried(plan) or @start != numbered_plan(0) {
+    panic("the test's history has no place for this trial")
+  }
+
+  @record(Trial { plan, outcome })
 }
 
 fn History.front_numbers(self) -> List<Int> { @front.map(best => Int(best.plan.greens[0])) }
