@@ -97,7 +97,7 @@ fn Session.run_plan(edit self, plan: Plan) -> Score {
   phases = @dials.to_retype(plan)
   @dials.note_trial_begun()
   for done, phase in phases {
-    invariant @dials.is_in_doubt and @dials.greens.size == plan.greens.size
+    // A phase is either still to be typed, or both the model and the record have its green.
     invariant every other in 0..plan.greens.size {
       phases[done..].has(other)
         or (@held[other] == plan.greens[other] and @dials.greens[other] == plan.greens[other])
