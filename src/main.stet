@@ -44,6 +44,15 @@ claim before report.results(_, _, verdict) {
   }
 }
 
+// No good plan is lost on the way to the results: they're the verdict on the whole search.
+claim before report.results(_, exploration, verdict) {
+  explore returned exploration and any confirm.verdict(history, confirmations) returned found {
+    found == verdict
+      and history == exploration.history
+      and any confirm.run_confirmations returned trials { trials == confirmations }
+  }
+}
+
 // No trial comes after the results, which couldn't take account of it.
 claim before Session.try_plan { report.results never called }
 
