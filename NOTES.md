@@ -1,7 +1,7 @@
 # Notes
 
 ## Open questions
-- **What does the real model's dialogue look like?** The spec doesn't say, so the study file describes it: the prompts, the lines to type, and where the figures are. The model has to work a line at a time, and be able to change one phase's green by itself.
+- **What does the real model's dialogue look like?** The spec doesn't say, so the study file describes it: the prompts, the lines to type, and where the figures are. The model has to work a line at a time, be able to change one phase's green by itself, and keep its greens after a run that it accepts.
 - **May a green that hasn't changed be retyped after a refusal?** The spec says to retype only what changes, but a refusal can change any of the model's greens unseen. Here they're all retyped then, since otherwise the model could run greens that don't fill the cycle.
 - **Do confirmations come out of the trial budget?** Here they do, so the model never runs more often than the budget says.
 - **Should refusals be remembered from one run to the next?** Here they aren't, since the model's data may have been edited in between.
@@ -21,7 +21,7 @@
 - The search stops early once it has tried every move from each of its best plans. It may also leave one trial of the budget unused.
 - If the starting plan is refused, the search spreads out from it until the model accepts one.
 - Every green is typed in a new session, and again after any refusal, since the model may have gone back to the plan before or to the greens that it loaded.
-- Greens that go down are typed before those that go up.
+- Greens that go down are typed before those that go up. In a new session or after a refusal, that's judged by the study's greens or those last typed, so a model that checks the total as each is typed may then refuse a sound plan.
 - A crash, a hang, an unreadable report or a wrong `green_used` makes a trial "unanswered". It counts against the budget and isn't repeated, and the model is restarted. So is a model that refuses and doesn't return to its usual prompt.
 - A plan that fails its confirmation, or is beaten by another's, is listed as withheld. The plans that it had beaten don't take its place.
 - A figure is a number from 0 to about nine billion, rounded to nine decimal places. Fortran's forms are accepted. A negative number or a row of asterisks isn't a figure.

@@ -1,6 +1,6 @@
 # Turn the Dials for Me
 
-`dials` searches for better traffic signal timings by trying them on a console junction model, which it operates through a pseudo-terminal. It moves whole seconds of green between phases, in large steps and then in small ones, and retypes only the greens that change. It recommends the best tradeoffs that it found between vehicle delay and pedestrian waiting, after repeating each in a fresh session. It runs on Linux.
+`dials` searches for better traffic signal timings by trying them on a console junction model, which it operates through a pseudo-terminal. It moves whole seconds of green between phases, in large steps and then in small ones, and retypes only the greens that change, or all of them after a refusal. It recommends the best tradeoffs that it found between vehicle delay and pedestrian waiting, after repeating each in a fresh session. It runs on Linux.
 
 ## Try it
 `stet build` writes the program to tmp/main. The demo's model needs Python 3.
@@ -62,16 +62,25 @@ A pattern is some words from one line, with `#` for the figure and `*` for any o
     "vehicle_delay": ["EAST * * #", "WEST * * #", "RIGHT * * #", "NORTH * * #"]
 
 ## What's proved, and what's tested
+A trial here is one plan put to the model, along with its answer as the driver read it.
+
 Proved:
-- In every plan, the greens and gaps add up exactly to the cycle and no green is below its minimum. A move changes two greens and nothing else.
-- No recorded trial or confirmation beats a recommended plan, by doing better on one measure and no worse on the other.
+- Every plan that's tried or recommended has the study file's cycle, minimums and gaps. Its greens and those gaps add up exactly to that cycle, and no green is below its minimum. A move changes two greens and nothing else.
+- No trial, in the search or among the confirmations, beats a recommended plan by doing better on one measure and no worse on the other.
+- The search's record has every one of its trials, each answer beside its own plan, and nothing else. The figures or the refusal that's passed on to be listed with a plan came from a trial of that plan.
 - The search's best plans leave nothing out: each accepted trial is matched or beaten by one of them. If they all repeat their figures, they're all recommended.
-- A plan is only recommended if a confirmation of it gave exactly the same figures. Each confirmation opens a session and runs at most one trial.
-- The search's trials, and one confirmation for each of its best plans, fit in the budget.
-- The search never records two trials of the same greens, so a refused plan isn't chosen again.
-- The greens that are chosen for retyping are just those that differ from the driver's record of the model, or that are marked as in doubt.
+- A plan is only recommended if it gave exactly the same figures in a new session that ran no other trial.
+- The trials, counting confirmations, never exceed the budget, and each types the `run` steps at most once.
+- The search never gives the model the same greens twice, so it never goes back to a refused plan.
+- Whenever the `run` steps are typed, the model holds exactly that plan's greens, whatever it started with and whatever a refusal did to them. After an accepted plan, no green is retyped unless it changes.
+- The driver stops each copy of the model before it starts the next, and before it exits normally.
+
+Where the proofs stop:
+- They assume that a model keeps a green that it took without refusing, until that's retyped or it next refuses something or breaks down. One that silently alters a green, or resets them after a run that it accepted, is only caught if the study has `green_used`, which is checked at run time on every report. A confirmation catches the reset too, but only for a plan that would have been recommended.
+- They say what may be run and recommended, and not that anything is. That a working model gets recommendations is tested.
+- They take the study's word for what its steps do. If `opening` or `set_green` also runs the model, that isn't counted.
 
 Only tested:
-- Reading the study, typing a plan, keeping that record of the model's greens, reading figures and refusals from replies, and printing the results. These are compared with a model's own log, with models that refuse, roll back, crash, hang, flood the terminal or remember earlier runs.
-- That no process of the model is left running, even if the driver is killed.
+- Decoding the study, filling in and typing its steps, reading figures and refusals from replies, and printing the results. These are compared with a model's own log, on generated junctions of three to five phases. The models refuse a plan or a single green, and then keep, roll back, reload or scramble their greens. Others crash, hang, flood the terminal or remember earlier runs.
+- That stopping a model leaves none of its processes running, and that none is left if the driver is interrupted or killed.
 - How good the plans are. The search is a heuristic, and needn't find the best plans that exist. On a test junction of four phases it does with a budget of a few thousand, and covers nine tenths as much of the tradeoff with 150.
