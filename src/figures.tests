@@ -27,6 +27,11 @@ test "nothing else is taken for a figure" {
   expect total("DELAY {word}", ["DELAY #"]) fails :missing(_)
 }
 
+test "a queue that fills its column isn't replaced by the next column's figure" {
+  expect total("EAST  380 0.45 225.0  2.0", ["EAST * * #"]) == 225
+  expect total("EAST  380 1.80{each("3600.0", "******")}  0.5", ["EAST * * #"]) fails :missing(_)
+}
+
 test "a printed figure reads back exactly" (figure: Figure) {
   if figure >= 0 { expect total("DELAY={figure}", ["DELAY #"]) == figure }
 }
