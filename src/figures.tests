@@ -32,6 +32,28 @@ test "a queue that fills its column isn't replaced by the next column's figure" 
   expect total("EAST  380 1.80{each("3600.0", "******")}  0.5", ["EAST * * #"]) fails :missing(_)
 }
 
+type Cell = Int where 0 <= it <= 12_000  // in tenths
+
+// Prints it as Fortran's F5.1 does, with asterisks if it doesn't fit.
+fn fixed_width(cell: Cell) -> Text {
+  if cell >= 10_000 { "*****" } else { "{cell / 10}.{cell % 10}".pad_start(5) }
+}
+
+test "a column of decimals is read rightly or not at all, however wide its neighbors are" (
+  cells: [Cell; 5],
+) {
+  label = each("EAST", "EAST ")
+  row = label + cells.map(fixed_width).join("")
+  for column, cell in cells {
+    figure = total(row, ["EAST {"* ".repeat(column)}#"]) catch _ {
+      expect cells.any(other => other >= 1_000)
+      continue
+    }
+
+    expect figure * 10 == Figure(cell)
+  }
+}
+
 test "a printed figure reads back exactly" (figure: Figure) {
   if figure >= 0 { expect total("DELAY={figure}", ["DELAY #"]) == figure }
 }
