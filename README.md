@@ -61,6 +61,8 @@ A pattern is some words from one line, with `#` for the figure and `*` for any o
 
     "vehicle_delay": ["EAST * * #", "WEST * * #", "RIGHT * * #", "NORTH * * #"]
 
+Wide figures can run together, which would put the wrong column under `#`. A `*` doesn't match a word that has two decimal points or `**`, so such a trial goes unanswered. A whole number that touches its neighbor can't be spotted in that way, so if more columns follow the figure, add a `*` for each of them too.
+
 ## What's proved, and what's tested
 A trial here is one plan put to the model, along with its answer as the driver read it.
 

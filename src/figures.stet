@@ -47,12 +47,21 @@ fn figure_in(words: [Text], wanted: [Text]) -> Figure? {
   for index, word in words {
     if wanted[index].cut('#') is (prefix, some(suffix)) {
       figure = try parse_figure(try (try word.strip_prefix(prefix)).strip_suffix(suffix))
-    } else if wanted[index] != "*" and wanted[index] != word {
+    } else if wanted[index] == "*" {
+      if may_be_several_columns(word) { return none }
+    } else if wanted[index] != word {
       return none
     }
   }
 
   figure
+}
+
+// A figure that fills its column, or overflows into asterisks, touches the one before it. Counting
+// the two as one word would put the next column's figure in its place.
+fn may_be_several_columns(word: Str) -> Bool {
+  decimal_points = word.split('.').list()[1..].count(rest => rest.get(0) is some('0'..='9'))
+  decimal_points > 1 or word.contains("**")
 }
 
 // In a fixed-width report, a wide figure touches its label, so = and : separate words too. A time
