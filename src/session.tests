@@ -135,3 +135,17 @@ test "a question that ends like the usual prompt doesn't leave a refusing model 
   expect session.try_plan(plan_of([20, 15, 10])) == :refused("*** NO")
   expect not session.is_ready
 }
+
+test "nor does a question that's just the same as the usual prompt" {
+  source = study_json.replace(`, "until": "SECONDS?"`, "")
+  var session = opened(["OK> ", "*** NO\r\nOK> ", ""], source)
+  expect session.try_plan(plan_of([20, 15, 10])) == :refused("*** NO")
+  expect not session.is_ready
+}
+
+test "nor does one that ends like it, but isn't among the steps that were refused" {
+  source = study_json.replace(`"prompt": "OK>"`, `"prompt": ">"`)
+  var session = opened(setting(3) + ["*** NO\r\nTRY AGAIN> ", ""], source)
+  expect session.try_plan(plan_of([20, 15, 10])) == :refused("*** NO")
+  expect not session.is_ready
+}
