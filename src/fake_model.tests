@@ -9,24 +9,36 @@ pub type Objection =
   | refuses_and_rolls_back  // to the plan before
   | refuses_and_reloads     // the greens that it started with
   | refuses_and_scrambles   // every green
+  | refuses_and_asks_again  // for a green, or else whether to go on
   | refuses_and_stops
   | crashes
   | hangs
+
+// Its usual prompt, its question for a green, and one that the study doesn't mention.
+pub table Prompts | usual: Str | seconds: Str | go_on: Str {
+  distinct_ones   | "OK>"      | "SECONDS?" | "GO ON?"
+  short_usual     | "?"        | "SECONDS?" | "GO ON?"
+  short_questions | "COMMAND?" | "?"        | "?"
+  all_alike       | "?"        | "?"        | "?"
+}
 
 // The figures are none if it objected.
 pub data Run { session: Int, greens: List<Int>, retyped: Int, figures: (Int, Int)? }
 
 pub port Lab {
   start_session() -> Int?
+  prompts_shown() -> Prompts
   loaded_greens() -> List<Int>
   allows_green(seconds: Int) -> Bool
   objection() -> Objection
   drift() -> Int
   log(run: Run)
   log_quit(session: Int)
+  log_stray_line(line: Str)
 }
 
 pub shared type FakeLab {
+  pub prompts: Prompts = :distinct_ones,
   pub on_bad_plan: Objection = :refuses,
   pub at_first: List<Objection> = [],  // It uses these up before it settles on `on_bad_plan`.
   pub loads: List<Int> = [15, 15, 15],  // These aren't the sample study's greens.
@@ -37,6 +49,7 @@ pub shared type FakeLab {
   pub sessions: Int = 0,
   pub runs: List<Run> = [],
   pub quits: List<Int> = [],  // the sessions that were asked to quit
+  pub stray_lines: List<Text> = [],  // what was typed at a question that followed a refusal
 }
 
 pub FakeLab is Lab {
@@ -50,12 +63,14 @@ pub FakeLab is Lab {
     @sessions
   }
 
+  fn prompts_shown(self) -> Prompts { @prompts }
   fn loaded_greens(self) -> List<Int> { @loads }
   fn allows_green(self, seconds: Int) -> Bool { seconds <= @max_green }
   fn objection(edit self) -> Objection { @at_first.pop() else @on_bad_plan }
   fn drift(self) -> Int { @delay_per_run }
   fn log(edit self, run: Run) { @runs.push(run) }
   fn log_quit(edit self, session: Int) { @quits.push(session) }
+  fn log_stray_line(edit self, line: Str) { @stray_lines.push(line) }
 }
 
 pub fn figures_for(greens: [Int]) -> (Int, Int)? {
@@ -81,12 +96,13 @@ fn converse() {
   var input = io.stdin()
   if ask(edit input, "SITE? ") != "HIGHST" { return }
 
+  prompts = Lab.prompts_shown()
   var greens = Lab.loaded_greens(), accepted = greens, retyped = 0, drift = 0
   loop {
-    line = ask(edit input, "OK> ")
-    var refusal = "*** NO\r\n"
+    line = ask(edit input, "{prompts.usual} ")
+    var refusal = "*** NO\r\n", question = prompts.go_on
     if line.strip_prefix("SET ") is some(phase) {
-      seconds = number_in(ask(edit input, "SECONDS? "))
+      seconds = number_in(ask(edit input, "{prompts.seconds} "))
       if Lab.allows_green(seconds) {
         greens[number_in(phase) - 1] = seconds
         retyped += 1
@@ -94,6 +110,7 @@ fn converse() {
       }
 
       refusal = "*** TOO LONG\r\n"
+      question = prompts.seconds
     } else {
       if line == "QUIT" { Lab.log_quit(session) }
       if line != "RUN" { return }
@@ -113,6 +130,11 @@ fn converse() {
       :refuses_and_rolls_back => greens = accepted
       :refuses_and_reloads => greens = Lab.loaded_greens()
       :refuses_and_scrambles => greens = greens.map(green => green + 1)
+      :refuses_and_asks_again => {
+        answer = ask(edit input, "{refusal}{question} ")
+        if answer != "" { Lab.log_stray_line(answer) }
+        return
+      }
       :refuses_and_stops => return io.write_stdout(refusal)
       :crashes => return
       :hangs => {

@@ -1,6 +1,6 @@
 // These tests run the real main on a simulated machine, against the model in fake_model.tests.
 import server/scenarios { CommandResult, run_command, write_file }
-import ./fake_model { FakeLab, Lab, Objection, Run, figures_for, run_model }
+import ./fake_model { FakeLab, Lab, Objection, Prompts, Run, figures_for, run_model }
 import ./samples { study_json }
 
 with Lab = FakeLab {}
@@ -119,14 +119,21 @@ fn cycle_of(junction: Junction) -> Int {
   junction.sum(phase => phase.minimum + phase.spare + phase.gap)
 }
 
-// Gives the sample's dialogue and this junction to the driver, and its loaded greens to the model.
+// Returns the rest of the sample study after its phases, with the model's prompts.
+fn dialogue_for(prompts: Prompts) -> Text {
+  sample = study_json.cut_text("],").1 else panic("the dialogue follows the phases")
+  until = if prompts.seconds == prompts.usual { "" } else { ", \"until\": \"{prompts.seconds}\"" }
+  sample.replace("OK>", prompts.usual).replace(`, "until": "SECONDS?"`, until)
+}
+
+// Gives this junction and the model's dialogue to the driver, and its loaded greens to the model.
 fn set_up(junction: Junction) {
   phases = junction.map(phase => {
     times = "\"green\": {phase.minimum + phase.spare}, \"min_green\": {phase.minimum}"
     "\{\"name\": \"P\", {times}, \"gap\": {phase.gap}}"
   })
 
-  dialogue = study_json.cut_text("],").1 else panic("the dialogue follows the phases")
+  dialogue = dialogue_for(Lab.prompts)
   write_file(
     "study",
     "\{\"cycle\": {cycle_of(junction)}, \"phases\": [{phases.join(",")}], {dialogue}",
@@ -137,7 +144,7 @@ fn set_up(junction: Junction) {
 // Judges a run of the driver by the model's own log.
 fn expect_faithful(junction: Junction, budget: Int) {
   result = run_command("-b {budget} -s study model")
-  expect Lab.runs.size <= budget
+  expect Lab.runs.size <= budget and Lab.stray_lines == []
   for run in Lab.runs {
     expect run.greens.sum() + junction.sum(phase => phase.gap) == cycle_of(junction)
     for index, phase in junction { expect run.greens[index] >= phase.minimum }
@@ -174,12 +181,14 @@ fn expect_faithful(junction: Junction, budget: Int) {
 
 test "on any junction, the model runs the listed plans, whatever each refusal does to its greens" (
   junction: Junction,
+  prompts: Prompts,
   at_first: List<Objection>,
   objection: Objection,
   max_green: MaxGreen,
   budget: SmallBudget,
 ) with scenarios {
   with_model(() => {
+    Lab.prompts = prompts
     set_up(junction)
     Lab.at_first = at_first
     Lab.on_bad_plan = objection
