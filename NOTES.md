@@ -22,7 +22,8 @@
 - If the starting plan is refused, the search spreads out from it until the model accepts one.
 - Every green is typed in a new session, and again after any refusal, since the model may have gone back to the plan before or to the greens that it loaded.
 - Greens that go down are typed before those that go up. In a new session or after a refusal, that's judged by the study's greens or those last typed, so a model that checks the total as each is typed may then refuse a sound plan.
-- A crash, a hang, an unreadable report or a wrong `green_used` makes a trial "unanswered". It counts against the budget and isn't repeated, and the model is restarted. So is a model that refuses and doesn't return to its usual prompt.
+- A crash, a hang, an unreadable report or a wrong `green_used` makes a trial "unanswered". It counts against the budget and isn't repeated, and the model is restarted.
+- A model that refuses is restarted too, without the `quit` steps, unless its last line is just the usual prompt. If that prompt also appears partway through `set_green` or `run`, it could be a question, so the model is restarted after every refusal.
 - A plan that fails its confirmation, or is beaten by another's, is listed as withheld. The plans that it had beaten don't take its place.
 - A figure is a number from 0 to about nine billion, rounded to nine decimal places. Fortran's forms are accepted. A negative number or a row of asterisks isn't a figure.
 - Times in a study are whole seconds, of at most a day. A reply of over 16 MiB is given up on.

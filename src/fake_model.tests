@@ -16,10 +16,10 @@ pub type Objection =
 
 // Its usual prompt, its question for a green, and one that the study doesn't mention.
 pub table Prompts | usual: Str | seconds: Str | go_on: Str {
-  distinct_ones   | "OK>"      | "SECONDS?" | "GO ON?"
-  short_usual     | "?"        | "SECONDS?" | "GO ON?"
-  short_questions | "COMMAND?" | "?"        | "?"
-  all_alike       | "?"        | "?"        | "?"
+  distinct_ones   | "OK>"      | "SECONDS?"   | "GO ON?"
+  short_usual     | "?"        | "SECONDS?"   | "GO ON?"
+  short_questions | "COMMAND?" | "?"          | "?"
+  all_alike       | "?"        | "?"          | "?"
 }
 
 // The figures are none if it objected.
@@ -48,7 +48,7 @@ pub shared type FakeLab {
   pub gets_more_licenses: Bool = false,  // after it has once failed to start
   pub sessions: Int = 0,
   pub runs: List<Run> = [],
-  pub quits: List<Int> = [],  // the sessions that were asked to quit
+  pub quits: List<Int> = [],         // the sessions that were asked to quit
   pub stray_lines: List<Text> = [],  // what was typed at a question that followed a refusal
 }
 

@@ -189,7 +189,7 @@ fn Session.play(edit self, steps: [Step]) -> Text {
 
     reply = @pty.reply()
     if refusal_in(reply, dialogue) is some(words) {
-      fail Setback.refused(words, silence is none and is_at_usual_prompt(reply, dialogue, steps))
+      fail Setback.refused(words, silence is none and is_surely_at_usual_prompt(reply, dialogue))
     }
 
     if silence is some(cause) {
@@ -202,17 +202,16 @@ fn Session.play(edit self, steps: [Step]) -> Text {
   replies
 }
 
-fn is_at_question(shown: [u8], steps: [Step]) -> Bool {
-  steps.any(step => step.until is some(question) and shown.ends_with(question.trim()))
-}
-
 fn is_at_any_prompt(shown: [u8], dialogue: Dialogue, steps: [Step]) -> Bool {
-  shown.ends_with(dialogue.prompt.trim()) or is_at_question(shown, steps)
+  shown.ends_with(dialogue.prompt.trim())
+    or steps.any(step => step.until is some(question) and shown.ends_with(question.trim()))
 }
 
-// A question such as "SECONDS?" may end as the usual prompt "?" does.
-fn is_at_usual_prompt(shown: [u8], dialogue: Dialogue, steps: [Step]) -> Bool {
-  shown.ends_with(dialogue.prompt.trim()) and not is_at_question(shown, steps)
+// After a refusal, the model may ask something that the steps don't expect, and would take the next
+// command for the answer. A question such as "TRY AGAIN?" may end as the usual prompt "?" does, so
+// here the prompt has to be the whole line.
+fn is_surely_at_usual_prompt(reply: Str, dialogue: Dialogue) -> Bool {
+  reply.lines().last()?.trim() == dialogue.prompt.trim() and not dialogue.has_ambiguous_prompt()
 }
 
 // Returns the first line that has a phrase of refusal.

@@ -93,6 +93,12 @@ fn starting_plan(file: StudyFile) -> Plan {
   }
 }
 
+// Returns whether a question partway through a trial's steps can look just like the usual prompt.
+pub fn Dialogue.has_ambiguous_prompt(self) -> Bool {
+  questions = @set_green[..@set_green.size - 1] + @run[..@run.size - 1]
+  questions.any(step => @prompt.trim().ends_with((step.until else @prompt).trim()))
+}
+
 // Returns the steps that set one phase's green.
 pub fn Study.steps_to_set(self, phase: Size, green: Seconds) -> List<Step> {
   id = @phases[phase].id

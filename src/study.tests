@@ -25,6 +25,19 @@ test "a question may name the phase" {
   expect study.steps_to_set(1, 9)[0].until == "GREEN 2?"
 }
 
+test "the usual prompt is ambiguous if it can appear before a command's last step" {
+  (from, to, is_ambiguous) = each(
+    ("OK>", "?", false),
+    ("SECONDS?", ">", true),
+    (`, "until": "SECONDS?"`, "", true),
+    (`{"type": "RUN"}`, `{"type": "RUN"}, {"type": "Y"}`, true),
+    (`{"type": "RUN"}`, `{"type": "RUN", "until": "OK>"}`, false),
+    (`{"type": "HIGHST"}`, `{"type": "HIGHST"}, {"type": "METRIC"}`, false),
+  )
+
+  expect Study.parse(study_json.replace(from, to)).dialogue.has_ambiguous_prompt() == is_ambiguous
+}
+
 test "timings that break a rule are refused" {
   expect reason_after(`"cycle": 60`, `"cycle": 61`)
     == "the greens and gaps add up to 60 s, but the cycle is 61 s"
