@@ -129,6 +129,12 @@ test "any of the phrases is a refusal, even beside figures" {
   expect session.try_plan(plan_of([20, 15, 10])) == :refused(words)
 }
 
+test "a phrase that starts with a space is found on the first line of a reply with no echo" {
+  source = study_json.replace(`["***"]`, `[" NO"]`)
+  var session = opened(["SECONDS? ", " NO\r\nOK> ", ""], source)
+  expect session.try_plan(plan_of([20, 15, 10])) == :refused("NO")
+}
+
 test "a question that ends like the usual prompt doesn't leave a refusing model ready" {
   source = study_json.replace(`"prompt": "OK>"`, `"prompt": ">"`).replace("SECONDS?", "SECONDS>")
   var session = opened(["SECONDS> ", "*** NO\r\nSECONDS> ", ""], source)
