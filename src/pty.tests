@@ -33,6 +33,20 @@ test "nothing is lost if there's no echo" {
   expect pty.reply() == "RUNNING\nNEXT?"
 }
 
+type Indent = Int where 0 <= it <= 3
+
+test "each line of a reply is as the model printed it, with or without an echo" (
+  lines: List<(Indent, u8, Indent)>,
+) {
+  printed = lines.map(((before, code, after)) => "{" ".repeat(before)}E{code}{" ".repeat(after)}")
+  reply = (printed + ["NEXT?"]).join("\n")
+  var pty =
+    started([:read_until("\r"), :stdout(each("", "RUN\r\n", " RUN\r\n") + reply), :read_to_end])
+  pty.type_line("RUN")
+  pty.wait_for_prompt()
+  expect pty.reply() == reply
+}
+
 test "the last words of a model that ends are kept" {
   var pty = started([:stdout("STOP 1\r\n")])
   expect pty.wait_for_prompt() fails :ended
