@@ -84,13 +84,14 @@ fn Pty.read_more(edit self) {
 // Returns what the model has printed since the last line was typed, even if a wait failed.
 pub fn Pty.reply(self) -> Text { @reply_bytes().utf8_lossy() }
 
-fn Pty.reply_bytes(self) -> [u8] { without_echo(@printout.text.trim(), @last_typed.trim()) }
+fn Pty.reply_bytes(self) -> [u8] { without_echo(@printout.text.trim_end(), @last_typed.trim()) }
 
 // The terminal or the model usually repeats what was typed, which mustn't be taken for a prompt or
 // a refusal, even while it's still arriving.
 fn without_echo(shown: [u8], typed: [u8]) -> [u8] {
-  if typed.starts_with(shown) { return shown[..0] }
-  (first_line, some(rest)) = shown.cut('\n') else return shown
+  echo = shown.trim_start()  // The last prompt's closing space or newline may arrive late.
+  if typed.starts_with(echo) { return shown[..0] }
+  (first_line, some(rest)) = echo.cut('\n') else return shown
   if first_line.trim() == typed { rest } else { shown }
 }
 
