@@ -27,6 +27,12 @@ test "nothing else is taken for a figure" {
   expect total("DELAY {word}", ["DELAY #"]) fails :missing(_)
 }
 
+test "a wide figure may touch the colon after a numbered label" {
+  expect total("ARM 1: 75.0", ["ARM 1: #"]) == 75
+  expect total("ARM 1:125.0", ["ARM 1: #"]) == 125
+  expect total("PHASE 2:20", ["PHASE 2: #"]) == 20
+}
+
 test "a queue that fills its column isn't replaced by the next column's figure" {
   expect total("EAST  380 0.45 225.0  2.0", ["EAST * * #"]) == 225
   expect total("EAST  380 1.80{each("3600.0", "******")}  0.5", ["EAST * * #"]) fails :missing(_)
