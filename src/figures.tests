@@ -60,8 +60,17 @@ test "a column of decimals is read rightly or not at all, however wide its neigh
   }
 }
 
-test "a printed figure reads back exactly" (figure: Figure) {
-  if figure >= 0 { expect total("DELAY={figure}", ["DELAY #"]) == figure }
+test "a printed figure reads back exactly, however it's set off from its label" (figure: Figure) {
+  label = each("DELAY", "ARM 1", "G2")
+  line = "{label}{each(" ", "=", ":", ": ", " = ")}{figure}"
+  if figure >= 0 {
+    expect total(line, ["{label}{each(" ", "=", ":")}#"]) == figure
+  }
+}
+
+test "a time is one word, and neither part of it is a figure" {
+  expect total("ARM 1 08:30 12", ["ARM 1 {each("*", "08:30")} #"]) == 12
+  expect total("ARM 1 DELAY 1:30 S", [each("ARM 1 DELAY #", "DELAY * #", "# S")]) fails :missing(_)
 }
 
 test "no reply causes a panic" (before: Text, after: Text, pattern_word: Text) {
