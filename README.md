@@ -57,7 +57,7 @@ The `dialogue` has these fields, of which those in brackets may be left out:
 
 A step is a line to `type`, and the prompt to wait `until` if that isn't the usual one. The last step of `opening`, `set_green` and `run` has to lead back to the usual one.
 
-A pattern is some words from one line, with `#` for the figure and `*` for any other word. It has to match exactly once. Spacing, `=` and `:` don't matter. If a model only reports queues, add up the mean queue on each arm, which is the vehicle-hours of delay in an hour. For the demo, that would be:
+A pattern is some words from one line, with `#` for the figure and `*` for any other word. It has to match exactly once. Words are separated by any amount of space, `=` or `:`. A time such as `1:30` is one word, unless the pattern has its first part, as `ARM 1: #` does. If a model only reports queues, add up the mean queue on each arm, which is the vehicle-hours of delay in an hour. For the demo, that would be:
 
     "vehicle_delay": ["EAST * * #", "WEST * * #", "RIGHT * * #", "NORTH * * #"]
 

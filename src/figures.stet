@@ -31,8 +31,8 @@ fn only_match(reply: Str, pattern: Pattern) -> Figure {
   var found: Figure? = none
   for line in reply.lines() {
     words = words_of(line)
-    for start in 0..=(words.size - wanted.size) {
-      figure = figure_in(words[start..start + wanted.size], wanted) else continue
+    for start in 0..words.size {
+      figure = figure_in(words[start..], wanted) else continue
       if found is not none { fail FigureError.repeated(pattern) }
       found = figure
     }
@@ -41,16 +41,19 @@ fn only_match(reply: Str, pattern: Pattern) -> Figure {
   found else fail FigureError.missing(pattern)
 }
 
-// Returns none unless the words match the pattern's.
+// Returns none unless the words start with a match for the pattern's.
 fn figure_in(words: [Text], wanted: [Text]) -> Figure? {
-  var figure: Figure? = none
-  for index, word in words {
-    if wanted[index].cut('#') is (prefix, some(suffix)) {
+  var figure: Figure? = none, words_used = 0, rest_of_word: Str? = none
+  for expected in wanted {
+    if rest_of_word is none { words_used += 1 }
+    word = rest_of_word.take() else try words.get(words_used - 1)
+    if expected.cut('#') is (prefix, some(suffix)) {
       figure = try parse_figure(try (try word.strip_prefix(prefix)).strip_suffix(suffix))
-    } else if wanted[index] == "*" {
+    } else if expected == "*" {
       if may_be_several_columns(word) { return none }
-    } else if wanted[index] != word {
-      return none
+    } else if expected != word {
+      // What looks like a time is a label and its figure if the pattern says so, as in "ARM 1:125".
+      rest_of_word = try (try word.strip_prefix(expected)).strip_prefix(":")
     }
   }
 
