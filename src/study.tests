@@ -25,6 +25,12 @@ test "a question may name the phase" {
   expect study.steps_to_set(1, 9)[0].until == "GREEN 2?"
 }
 
+test "a question may repeat the seconds" {
+  source =
+    study_json.replace(`"{seconds}"}`, `"{seconds}", "until": "{seconds} S?"}, {"type": "Y"}`)
+  expect Study.parse(source).steps_to_set(1, 9)[1].until == "9 S?"
+}
+
 test "the usual prompt is ambiguous if it can appear before a command's last step" {
   (from, to, is_ambiguous) = each(
     ("OK>", "?", false),
