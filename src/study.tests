@@ -31,6 +31,14 @@ test "a question may repeat the seconds" {
   expect Study.parse(source).steps_to_set(1, 9)[1].until == "9 S?"
 }
 
+test "a question is filled in just as a typed line is" (parts: [u8; 4], green: Seconds) {
+  text = parts.map(part => [`{phase}`, `{seconds}`, "X", "?"][part % 4]).join("")
+  step = "\{\"type\": \"{text}\", \"until\": \"{text}\"}"
+  study = Study.parse(study_json.replace(`"set_green": [`, "\"set_green\": [{step}, "))
+  filled = study.steps_to_set(1, green)[0]
+  expect filled.until == filled.line and not filled.line.contains("\{")
+}
+
 test "the usual prompt is ambiguous if it can appear before a command's last step" {
   (from, to, is_ambiguous) = each(
     ("OK>", "?", false),
