@@ -103,11 +103,13 @@ pub fn Dialogue.has_ambiguous_prompt(self) -> Bool {
 pub fn Study.steps_to_set(self, phase: Size, green: Seconds) -> List<Step> {
   id = @phases[phase].id
   @dialogue.set_green.map(step => Step {
-    // allow(slow-guard): a line is short.
-    line: step.line.replace(`{seconds}`, "{green}").replace(`{phase}`, id),
-    // allow(slow-guard): so is a prompt.
-    until: step.until?.replace(`{phase}`, id),
+    line: filled_in(step.line, id, green),
+    until: step.until.map(question => filled_in(question, id, green)),
   })
+}
+
+fn filled_in(template: Str, id: Str, green: Seconds) -> Text {
+  template.replace(`{seconds}`, "{green}").replace(`{phase}`, id)
 }
 
 // Returns the pattern of the green that a report says it used for this phase, if reports say that.
