@@ -45,7 +45,7 @@ The `dialogue` has these fields, of which those in brackets may be left out:
 
 | Field | Meaning |
 |-|-|
-| `prompt` | The text that the model's output ends with when it wants a command. Give all of it, so that it can't be mistaken for part of a report |
+| `prompt` | The text that the model's output ends with when it wants a command. Give its whole line, so that it can't be mistaken for part of a report. If you give only its end, the model is restarted after every refusal |
 | (`first_prompt`) | The prompt at the start, if that's different |
 | (`opening`) | The steps that lead from there to `prompt`, such as loading the junction |
 | `set_green` | The steps that change one green, with `{phase}` for its id and `{seconds}` |
@@ -74,15 +74,16 @@ Proved:
 - A plan is only recommended if it gave exactly the same figures in a new session that ran no other trial.
 - The trials, counting confirmations, never exceed the budget, and each types the `run` steps at most once.
 - The search never gives the model the same greens twice, so it never goes back to a refused plan.
-- Whenever the `run` steps are typed, the model holds exactly that plan's greens, whatever it started with and whatever a refusal did to them. After an accepted plan, no green is retyped unless it changes.
+- The `run` steps are only typed once the model has taken all of that plan's greens, in this session and since its last refusal. After an accepted plan, no green is retyped unless it changes.
 - The driver stops each copy of the model before it starts the next, and before it exits normally.
 
 Where the proofs stop:
+- They rely on the driver's reading of each reply, which is only tested. If it misses a refusal, or takes a question or part of a report for the prompt, the model may run the wrong greens. If it misreads a figure, the confirmation will misread it in the same way.
 - They assume that a model keeps a green that it took without refusing, until that's retyped or it next refuses something or breaks down. One that silently alters a green, or resets them after a run that it accepted, is only caught if the study has `green_used`, which is checked at run time on every report. A confirmation catches the reset too, but only for a plan that would have been recommended.
 - They say what may be run and recommended, and not that anything is. That a working model gets recommendations is tested.
 - They take the study's word for what its steps do. If `opening` or `set_green` also runs the model, that isn't counted.
 
 Only tested:
-- Decoding the study, filling in and typing its steps, reading figures and refusals from replies, and printing the results. These are compared with a model's own log, on generated junctions of three to five phases. The models refuse a plan or a single green, and then keep, roll back, reload or scramble their greens. Others crash, hang, flood the terminal or remember earlier runs.
+- Decoding the study, filling in and typing its steps, reading figures and refusals from replies, and printing the results. These are compared with a model's own log, on generated junctions of three to five phases. The models refuse a plan or a single green, and then keep, roll back, reload or scramble their greens, or ask a question that may look like their prompt. Others crash, hang, flood the terminal or remember earlier runs. Figures are also read from generated rows of decimals whose columns run together.
 - That stopping a model leaves none of its processes running, and that none is left if the driver is interrupted or killed.
 - How good the plans are. The search is a heuristic, and needn't find the best plans that exist. On a test junction of four phases it does with a budget of a few thousand, and covers nine tenths as much of the tradeoff with 150.
