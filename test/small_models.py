@@ -1,0 +1,61 @@
+#!/usr/bin/env python3
+"""Tries the built program on small shell models that users have sent in, on a real terminal."""
+import json
+import os
+import subprocess
+from pathlib import Path
+
+TWO_PHASES = [("Main", 12, 10), ("Walk", 8, 7)]  # Each has a name, a green and a minimum.
+
+
+def dials(options, model, phases=TWO_PHASES, **dialogue):
+    study = {
+        "cycle": sum(green + 5 for _, green, _ in phases),
+        "phases": [{"name": name, "green": green, "min_green": low, "gap": 5} for name, green, low in phases],
+        "dialogue": {
+            "prompt": "OK>",
+            "set_green": [{"type": "SET {phase} {seconds}"}],
+            "run": [{"type": "RUN"}],
+            "refusals": ["ERROR"],
+            "vehicle_delay": ["DELAY #"],
+            "pedestrian_wait": ["WAIT #"],
+            **dialogue,
+        },
+    }
+    Path("study.json").write_text(json.dumps(study))
+    Path("model.sh").write_text(model)
+    command = [os.environ["PROGRAM"], "-s", "study.json", *options.split(), "sh", "model.sh"]
+    return subprocess.run(command, capture_output=True, text=True, timeout=20)
+
+
+def expect_results(run, output):
+    assert (run.returncode, run.stdout) == (0, output), run
+
+
+def expect_error(run, exit_code, words):
+    assert (run.returncode, run.stdout) == (exit_code, "") and words in run.stderr, run
+
+
+# The worst plan's delay runs into the flow before it.
+WIDE_COLUMNS = r"""
+while printf 'OK> '; read cmd p s; do
+  case $cmd in
+    SET) eval "g$p=$s" ;;
+    RUN) case $g1 in 10) d=12345.6 ;; 11) d=60.0 ;; 12) d=40.0 ;; 13) d=30.0 ;; esac
+         printf 'EAST%6s%7s%5s\n' 380 $d 0.9
+         echo "WAIT $((30 - g2))" ;;
+  esac
+done
+"""
+expect_error(dials("-b 20", WIDE_COLUMNS, vehicle_delay=["EAST * #"]), 3, "EAST * #")
+expect_results(dials("-b 20", WIDE_COLUMNS, vehicle_delay=["EAST * # *"]), """\
+Tried 4 plans (0 refused, 1 unanswered), and 3 again to confirm.
+The search stopped because it had no untried move left.
+The starting plan 12/8 gave delay 40 and wait 22.
+
+Recommended greens in seconds, each confirmed in a fresh session:
+Main  Walk  Vehicle delay  Pedestrian wait
+  13     7             30               23
+  12     8             40               22
+  11     9             60               21
+""")
