@@ -60,6 +60,43 @@ test "a column of decimals is read rightly or not at all, however wide its neigh
   }
 }
 
+data Column { cell: Cell, is_whole: Bool }
+
+fn Column.figure(self) -> Figure {
+  Figure.units(@cell * if @is_whole { 10.pow(9) } else { 10.pow(8) })
+}
+
+fn Column.printed(self, unit: Str) -> Text {
+  (if @is_whole { "{@cell}".pad_start(5) } else { fixed_width(@cell) }) + unit
+}
+
+fn row_of(columns: [Column], unit: Str) -> Text {
+  "EAST " + columns.map(column => column.printed(unit)).join("")
+}
+
+test "a pattern that counts its way to a column in a narrow row never misreads a wider row" (
+  columns: [Column; 4],
+) {
+  unit = each("", "s")
+  position = each(1..4)
+  stars_after = each(0..4)
+  pattern = "EAST {"* ".repeat(position)}#{unit}{" *".repeat(stars_after)}"
+
+  narrow = columns.map(column => Column { ..column, cell: column.cell % 1_000 })
+  first = total(row_of(narrow, unit), [pattern]) catch _ {
+    expect position + 1 + stars_after != columns.size
+    return
+  }
+
+  expect first == narrow[position].figure()
+  later = total(row_of(columns, unit), [pattern]) catch _ {
+    expect columns.any(column => column.cell >= 1_000)
+    return
+  }
+
+  expect later == columns[position].figure()
+}
+
 test "a printed figure reads back exactly, however it's set off from its label" (figure: Figure) {
   label = each("DELAY", "ARM 1", "G2")
   line = "{label}{each(" ", "=", ":", ": ", " = ")}{figure}"
