@@ -3,7 +3,6 @@
 ## Open questions
 - **What does the real model's dialogue look like?** The spec doesn't say, so the study file describes it: the prompts, the lines to type, and where the figures are. The model has to work a line at a time, be able to change one phase's green by itself, and keep its greens after a run that it accepts.
 - **Should `green_used` be required?** Here it isn't, since a report may not give the greens. Without it, a model that silently caps a green gets a plan recommended with another plan's figures, and the exit code is 0.
-- **Should a pattern have to cover its whole line?** Here it needn't. So if a whole number runs into the next column, as in `EAST 3801234.5 0.5`, the pattern `EAST * #` reads 0.5 without warning. `EAST * # *` would notice.
 - **Does the real model check the total as each green is typed?** If it does, and also goes back to earlier greens after a refusal, sound plans are refused and never tried again. Restarting it after every refusal would cure that, at the cost of time.
 - **Can a line of its report end as its prompt does?** With the prompt `*`, a pause after `*** RESULTS ***` is taken for the end of the reply, and the trial goes unanswered. Insisting that the prompt has a line to itself would mostly cure that, but rule out prompts that vary, such as `12>`.
 - **Does it ask anything after a refusal, such as `TRY AGAIN (Y/N)?`** A study can't give an answer, so each such refusal can cost the whole timeout and a restart. A question whose line is just the usual prompt would be taken for that prompt, unless the study has one like it.
@@ -31,6 +30,7 @@
 - A model that refuses is restarted too, without the `quit` steps, unless its last line is just the usual prompt. If that prompt also appears partway through `set_green` or `run`, it could be a question, so the model is restarted after every refusal.
 - A plan that fails its confirmation, or is beaten by another's, is listed as withheld. The plans that it had beaten don't take its place.
 - A figure is a number from 0 to about nine billion, rounded to nine decimal places. Fortran's forms are accepted. A negative number or a row of asterisks isn't a figure.
+- For a pattern with a `*` before its `#`, a figure that's left on the line is a word that's a figure by itself, or in the form that the pattern gives its own, as `0.9s` is for `#s`. Such a line doesn't count as a second match.
 - Times in a study are whole seconds, of at most a day. A reply of over 16 MiB is given up on.
 - The model gets a terminal of 1,000 rows and 250 columns, with TERM=dumb. It has a second to end after a hang-up, and is then killed, along with whatever it started.
 - Ctrl-C ends the run with no recommendations, since none has been confirmed. The model isn't given its `quit` steps. It gets the same signal, and two seconds to end.

@@ -61,7 +61,12 @@ A pattern is some words from one line, with `#` for the figure and `*` for any o
 
     "vehicle_delay": ["EAST * * #", "WEST * * #", "RIGHT * * #", "NORTH * * #"]
 
-Wide figures can run together, which would put the wrong column under `#`. A `*` doesn't match a word that has two decimal points or `**`, so such a trial goes unanswered. A whole number that touches its neighbor can't be spotted in that way, so if more columns follow the figure, add a `*` for each of them too.
+Wide figures can run together, which would put the wrong column under `#`. A `*` doesn't match a word that has two decimal points or `**`, so such a trial goes unanswered. A whole number that touches its neighbor can't be spotted in that way, but it leaves the row a word short. So a pattern with a `*` before its `#` doesn't match where a figure is left on the line after the words that it covers, and you have to add a `*` for each later column. `EAST * #` matches `EAST 380 38.5 SECS`, but `EAST 380 40.0 0.9` needs `EAST * # *`.
+
+These can still be misread without warning:
+- **A row that has already run together, if the pattern is short by as many columns.** `EAST * #` reads 0.9 from `EAST 38012345.6 0.9`. The first trial catches such a pattern, unless the starting plan is refused, its row has run together too, or its later columns hold no figure. Check the pattern against the report's headings.
+- **A row that ends with words that the pattern leaves out.** `EAST * # *` reads 0.9 from `EAST 38012345.6 0.9 SECS`. Cover the whole row, as in `EAST * # * SECS`.
+- **A figure that touches a whole number, if the pattern has no `*` before its `#`.** `EAST #` reads `EAST 38012345.6` as one figure. `EAST # *` would notice.
 
 ## What's proved, and what's tested
 A trial here is one plan put to the model, along with its answer as the driver read it.
@@ -84,6 +89,6 @@ Where the proofs stop:
 - They take the study's word for what its steps do. If `opening` or `set_green` also runs the model, that isn't counted.
 
 Only tested:
-- Decoding the study, filling in and typing its steps, reading figures and refusals from replies, and printing the results. These are compared with a model's own log, on generated junctions of three to five phases. The models refuse a plan or a single green, and then keep, roll back, reload or scramble their greens, or ask a question that may look like their prompt. Others crash, hang, flood the terminal or remember earlier runs. Figures are also read from generated rows of decimals whose columns run together.
+- Decoding the study, filling in and typing its steps, reading figures and refusals from replies, and printing the results. These are compared with a model's own log, on generated junctions of three to five phases. The models refuse a plan or a single green, and then keep, roll back, reload or scramble their greens, or ask a question that may look like their prompt. Others crash, hang, flood the terminal or remember earlier runs. Figures are also read from generated rows of whole numbers and decimals whose columns run together.
 - That stopping a model leaves none of its processes running, and that none is left if the driver is interrupted or killed.
 - How good the plans are. The search is a heuristic, and needn't find the best plans that exist. On a test junction of four phases it does with a budget of a few thousand, and covers nine tenths as much of the tradeoff with 150.

@@ -4,12 +4,14 @@ import ./history { Figure }
 
 pub type Pattern = Text where it.count("#") == 1, "needs exactly one #, in place of the figure"
 
-pub type FigureError = missing(Pattern) | repeated(Pattern) | too_large
+pub type FigureError = missing(Pattern) | stops_short(Pattern) | repeated(Pattern) | too_large
 
 FigureError is Shown {
   fn text(self) -> Text {
     match self {
       :missing(pattern) => "the reply has no figure that matches \"{pattern}\""
+      :stops_short(pattern) =>
+        "the reply has more figures on the line after \"{pattern}\": add a * for each later column"
       :repeated(pattern) => "the reply has several figures that match \"{pattern}\""
       :too_large => "the reply's figures are too large to add up"
     }
@@ -28,27 +30,37 @@ pub fn total(reply: Str, patterns: [Pattern]) -> Figure {
 
 fn only_match(reply: Str, pattern: Pattern) -> Figure {
   wanted = words_of(pattern)
-  var found: Figure? = none
+  var found: Figure? = none, has_stopped_short = false
   for line in reply.lines() {
     words = words_of(line)
     for start in 0..words.size {
-      figure = figure_in(words[start..], wanted) else continue
+      reading = reading_of(words[start..], wanted) else continue
+      if reading.stops_short {
+        has_stopped_short = true
+        continue
+      }
+
       if found is not none { fail FigureError.repeated(pattern) }
-      found = figure
+      found = reading.figure
     }
   }
 
+  if found is none and has_stopped_short { fail FigureError.stops_short(pattern) }
   found else fail FigureError.missing(pattern)
 }
 
+// A pattern stops short if it counts columns up to its figure, but leaves a later figure out. That
+// one would move under the # unseen, in a row where a whole number ran into its neighbor.
+data Reading { figure: Figure, stops_short: Bool }
+
 // Returns none unless the words start with a match for the pattern's.
-fn figure_in(words: [Text], wanted: [Text]) -> Figure? {
+fn reading_of(words: [Text], wanted: [Text]) -> Reading? {
   var figure: Figure? = none, words_used = 0, rest_of_word: Str? = none
   for expected in wanted {
     if rest_of_word is none { words_used += 1 }
     word = rest_of_word.take() else try words.get(words_used - 1)
-    if expected.cut('#') is (prefix, some(suffix)) {
-      figure = try parse_figure(try (try word.strip_prefix(prefix)).strip_suffix(suffix))
+    if expected.contains("#") {
+      figure = try figure_under(expected, word)
     } else if expected == "*" {
       if may_be_several_columns(word) { return none }
     } else if expected != word {
@@ -57,7 +69,21 @@ fn figure_in(words: [Text], wanted: [Text]) -> Figure? {
     }
   }
 
-  figure
+  place = wanted.find_where(word => word.contains("#")) else panic("a pattern has a #")
+  stops_short = wanted[..place].has("*")
+    and ((rest_of_word is some(rest) and is_figure(rest, wanted[place]))
+      or words[words_used..].any(word => is_figure(word, wanted[place])))
+  Reading { figure: try figure, stops_short }
+}
+
+// The slot is the pattern's word that has the #, such as "#s".
+fn figure_under(slot: Str, word: Str) -> Figure? {
+  (prefix, suffix) = slot.cut('#')
+  parse_figure(try (try word.strip_prefix(prefix)).strip_suffix(try suffix))
+}
+
+fn is_figure(word: Str, slot: Str) -> Bool {
+  parse_figure(word) is not none or figure_under(slot, word) is not none
 }
 
 // A figure that fills its column, or overflows into asterisks, touches the one before it. Counting

@@ -34,8 +34,30 @@ test "a wide figure may touch the colon after a numbered label" {
 }
 
 test "a queue that fills its column isn't replaced by the next column's figure" {
-  expect total("EAST  380 0.45 225.0  2.0", ["EAST * * #"]) == 225
+  expect total("EAST  380 0.45 225.0  2.0", ["EAST * * # *"]) == 225
   expect total("EAST  380 1.80{each("3600.0", "******")}  0.5", ["EAST * * #"]) fails :missing(_)
+}
+
+test "a pattern with a * before its # doesn't match where it leaves a figure on the line" {
+  (line, pattern): (Str, Pattern) = each(
+    ("EAST 380 40.0 0.9", "EAST * #"),
+    ("EAST 380 40.0 SECS SAT=.9D0 OK", "EAST * # SECS"),
+    ("EAST 380 40.0 0.9 12", "EAST * # *"),
+    ("EAST 380 40.0s 0.9s", "EAST * #s"),
+    ("EAST 380 40.0 ARM 1:125", "EAST * # ARM 1:"),
+  )
+
+  expect total(line, [pattern]) fails :stops_short(_)
+}
+
+test "it may leave other words, and other patterns may leave figures" {
+  rest = each("SECS", "*****", "-1", "08:30", "\n0.9")
+  expect total("EAST 380 38.5 {rest}", ["EAST * #"]) == 38.5
+  expect total("** WAIT 22 LONGEST 55", [each("WAIT #", "WAIT # *", "** WAIT #")]) == 22
+}
+
+test "a line where it would leave a figure doesn't count as a second match" {
+  expect total("EAST 380 40.0 0.9\nEAST ARM 38.5\nEAST 1 2 3", ["EAST * #"]) == 38.5
 }
 
 type Cell = Int where 0 <= it <= 12_000  // in tenths
@@ -51,7 +73,8 @@ test "a column of decimals is read rightly or not at all, however wide its neigh
   label = each("EAST", "EAST ")
   row = label + cells.map(fixed_width).join("")
   for column, cell in cells {
-    figure = total(row, ["EAST {"* ".repeat(column)}#"]) catch _ {
+    stars_after = if column == 0 { 0 } else { cells.size - 1 - column }
+    figure = total(row, ["EAST {"* ".repeat(column)}#{" *".repeat(stars_after)}"]) catch _ {
       expect cells.any(other => other >= 1_000)
       continue
     }

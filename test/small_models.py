@@ -47,7 +47,7 @@ while printf 'OK> '; read cmd p s; do
   esac
 done
 """
-expect_error(dials("-b 20", WIDE_COLUMNS, vehicle_delay=["EAST * #"]), 3, "EAST * #")
+expect_error(dials("-b 20", WIDE_COLUMNS, vehicle_delay=["EAST * #"]), 3, '"EAST * #": add a * for each later column')
 expect_results(dials("-b 20", WIDE_COLUMNS, vehicle_delay=["EAST * # *"]), """\
 Tried 4 plans (0 refused, 1 unanswered), and 3 again to confirm.
 The search stopped because it had no untried move left.
