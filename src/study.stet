@@ -33,6 +33,7 @@ pub data Dialogue {
   vehicle_delay: Patterns,
   pedestrian_wait: Patterns,
   green_used: Pattern?,
+  checks_total: Bool = false,
 }
 
 data PhaseEntry { name: Phrase, id: PhaseId?, green: Seconds, min_green: Seconds, gap: Seconds }

@@ -59,3 +59,31 @@ Main  Walk  Vehicle delay  Pedestrian wait
   12     8             40               22
   11     9             60               21
 """)
+
+# It refuses a green that takes its total over the cycle, and reloads its greens if it refuses a run.
+CHECKS_TOTAL = r"""
+g1=12 g2=10 g3=8
+while printf 'OK> '; read cmd p s; do
+  case $cmd in
+    SET) eval "old=\$g$p"
+         if [ $((g1 + g2 + g3 - old + s)) -gt 30 ]; then echo "ERROR GREENS EXCEED CYCLE"; else eval "g$p=$s"; fi ;;
+    RUN) if [ $((g1 + g2 + g3)) -ne 30 ]; then echo "ERROR GREENS DO NOT FILL CYCLE"
+         elif [ $g2 -lt 10 ]; then echo "ERROR SIDE OVER CAPACITY"; g1=12 g2=10 g3=8
+         else echo "DELAY $((70 - 2 * g1 - g2))"; echo "WAIT $((30 - g3))"; fi ;;
+  esac
+done
+"""
+for main, side, walk, tried, wait in [(11, 12, 7, 14, 23), (12, 10, 8, 12, 22)]:
+    phases = [("Main", main, 10), ("Side", side, 9), ("Walk", walk, 7)]
+    expect_results(dials("-b 40", CHECKS_TOTAL, phases, checks_total=True), f"""\
+Tried {tried} plans (5 refused, 0 unanswered), and 4 again to confirm.
+The search stopped because it had no untried move left.
+The starting plan {main}/{side}/{walk} gave delay 36 and wait {wait}.
+
+Recommended greens in seconds, each confirmed in a fresh session:
+Main  Side  Walk  Vehicle delay  Pedestrian wait
+  13    10     7             34               23
+  12    10     8             36               22
+  11    10     9             38               21
+  10    10    10             40               20
+""")
