@@ -19,6 +19,7 @@ pub fn run_confirmations(
   history: History,
   on_trial: fn(Int, Trial),
 ) -> List<Trial> {
+  proved require is_same_junction(history.start, study.start)
   claim result.size == history.front.size
   claim Session.try_plan.calls.size <= history.front.size
   claim before Session.try_plan(_, plan) { is_same_junction(plan, history.start) }
@@ -40,6 +41,7 @@ pub fn run_confirmations(
 }
 
 fn try_afresh(study: Study, launch: Launch, plan: Plan) -> Trial {
+  proved require is_same_junction(plan, study.start)
   claim before Session.try_plan { Session.open returned _ }
   claim Session.try_plan.calls.size <= 1
   claim result.plan == plan

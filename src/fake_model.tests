@@ -29,10 +29,12 @@ pub port Lab {
   start_session() -> Int?
   prompts_shown() -> Prompts
   loaded_greens() -> List<Int>
-  allows_green(seconds: Int) -> Bool
+  scrambled(greens: List<Int>) -> List<Int>
+  allows_green(seconds: Int, total: Int) -> Bool
   objection() -> Objection
   drift() -> Int
   log(run: Run)
+  log_green(phase: Int, seconds: Int)
   log_quit(session: Int)
   log_stray_line(line: Str)
 }
@@ -42,14 +44,17 @@ pub shared type FakeLab {
   pub on_bad_plan: Objection = :refuses,
   pub at_first: List<Objection> = [],  // It uses these up before it settles on `on_bad_plan`.
   pub loads: List<Int> = [15, 15, 15],  // These aren't the sample study's greens.
+  pub scrambles_to: List<Int>? = none,  // Otherwise it adds a second to each green.
   pub max_green: Int = 1_000,  // It objects to a longer one as soon as that's typed.
+  pub max_total: Int = 1_000,  // It does the same if its greens would add up to more.
   pub delay_per_run: Int = 0,  // A model with a memory adds this for each earlier run of a session.
   pub licenses: Int = 1_000,
   pub gets_more_licenses: Bool = false,  // after it has once failed to start
   pub sessions: Int = 0,
   pub runs: List<Run> = [],
-  pub quits: List<Int> = [],         // the sessions that were asked to quit
-  pub stray_lines: List<Text> = [],  // what was typed at a question that followed a refusal
+  pub typed_greens: List<(Int, Int)> = [],  // each with its phase, counting from 0
+  pub quits: List<Int> = [],                // the sessions that were asked to quit
+  pub stray_lines: List<Text> = [],         // what was typed at a question that followed a refusal
 }
 
 pub FakeLab is Lab {
@@ -65,10 +70,19 @@ pub FakeLab is Lab {
 
   fn prompts_shown(self) -> Prompts { @prompts }
   fn loaded_greens(self) -> List<Int> { @loads }
-  fn allows_green(self, seconds: Int) -> Bool { seconds <= @max_green }
+
+  fn scrambled(self, greens: List<Int>) -> List<Int> {
+    @scrambles_to else greens.map(green => green + 1)
+  }
+
+  fn allows_green(self, seconds: Int, total: Int) -> Bool {
+    seconds <= @max_green and total <= @max_total
+  }
+
   fn objection(edit self) -> Objection { @at_first.pop() else @on_bad_plan }
   fn drift(self) -> Int { @delay_per_run }
   fn log(edit self, run: Run) { @runs.push(run) }
+  fn log_green(edit self, phase: Int, seconds: Int) { @typed_greens.push((phase, seconds)) }
   fn log_quit(edit self, session: Int) { @quits.push(session) }
   fn log_stray_line(edit self, line: Str) { @stray_lines.push(line) }
 }
@@ -101,10 +115,12 @@ fn converse() {
   loop {
     line = ask(edit input, "{prompts.usual} ")
     var refusal = "*** NO\r\n", question = prompts.go_on
-    if line.strip_prefix("SET ") is some(phase) {
+    if line.strip_prefix("SET ") is some(id) {
+      phase = number_in(id) - 1
       seconds = number_in(ask(edit input, "{prompts.seconds} "))
-      if Lab.allows_green(seconds) {
-        greens[number_in(phase) - 1] = seconds
+      Lab.log_green(phase, seconds)
+      if Lab.allows_green(seconds, greens.sum() - greens[phase] + seconds) {
+        greens[phase] = seconds
         retyped += 1
         continue
       }
@@ -129,7 +145,7 @@ fn converse() {
       :refuses => {}
       :refuses_and_rolls_back => greens = accepted
       :refuses_and_reloads => greens = Lab.loaded_greens()
-      :refuses_and_scrambles => greens = greens.map(green => green + 1)
+      :refuses_and_scrambles => greens = Lab.scrambled(greens)
       :refuses_and_asks_again => {
         answer = ask(edit input, "{refusal}{question} ")
         if answer != "" { Lab.log_stray_line(answer) }

@@ -127,13 +127,14 @@ fn dialogue_for(prompts: Prompts) -> Text {
 }
 
 // Gives this junction and the model's dialogue to the driver, and its loaded greens to the model.
-fn set_up(junction: Junction) {
+// The fields are added to the dialogue, and each ends with a comma.
+fn set_up(junction: Junction, fields: Str = "") {
   phases = junction.map(phase => {
     times = "\"green\": {phase.minimum + phase.spare}, \"min_green\": {phase.minimum}"
     "\{\"name\": \"P\", {times}, \"gap\": {phase.gap}}"
   })
 
-  dialogue = dialogue_for(Lab.prompts)
+  dialogue = dialogue_for(Lab.prompts).replace(`"refusals"`, "{fields} \"refusals\"")
   write_file(
     "study",
     "\{\"cycle\": {cycle_of(junction)}, \"phases\": [{phases.join(",")}], {dialogue}",
@@ -145,6 +146,7 @@ fn set_up(junction: Junction) {
 fn expect_faithful(junction: Junction, budget: Int) {
   result = run_command("-b {budget} -s study model")
   expect Lab.runs.size <= budget and Lab.stray_lines == []
+  expect Lab.typed_greens.all(((phase, green)) => green >= junction[phase].minimum)
   for run in Lab.runs {
     expect run.greens.sum() + junction.sum(phase => phase.gap) == cycle_of(junction)
     for index, phase in junction { expect run.greens[index] >= phase.minimum }
@@ -190,6 +192,34 @@ test "on any junction, the model runs the listed plans, whatever each refusal do
   with_model(() => {
     Lab.prompts = prompts
     set_up(junction)
+    Lab.at_first = at_first
+    Lab.on_bad_plan = objection
+    Lab.max_green = max_green
+    expect_faithful(junction, budget)
+  })
+}
+
+// Returns a plan for the junction, in which each phase gives its spare green to the one it picks.
+fn some_plan(junction: Junction, picks: [u8; 5]) -> List<Int> {
+  var greens = junction.map(phase => Int(phase.minimum))
+  for index, phase in junction { greens[Int(picks[index]) % junction.size] += phase.spare }
+  greens
+}
+
+test "with checks_total, the order of typing gets no plan refused, whichever plan the model holds" (
+  junction: Junction,
+  loaded: [u8; 5],
+  scrambled: [u8; 5],
+  at_first: List<Objection>,
+  objection: Objection,
+  max_green: MaxGreen,
+  budget: SmallBudget,
+) with scenarios {
+  with_model(() => {
+    set_up(junction, `"checks_total": true,`)
+    Lab.loads = some_plan(junction, loaded)
+    Lab.scrambles_to = some_plan(junction, scrambled)
+    Lab.max_total = Lab.loads.sum()
     Lab.at_first = at_first
     Lab.on_bad_plan = objection
     Lab.max_green = max_green

@@ -2,7 +2,7 @@
 import ./dials { Dials }
 import ./figures
 import ./history { Figure, Outcome, Score }
-import ./plan { Plan, Seconds }
+import ./plan { Plan, Seconds, is_same_junction }
 import ./pty { Launch, Pty, PtyError }
 import ./study { Dialogue, Step, Study }
 
@@ -26,6 +26,15 @@ spec fn holds_greens(held: [Seconds?], greens: [Seconds]) -> Bool {
 }
 
 spec fn nothing_held(phase_count: Int) -> [Seconds?] { range_list(0, phase_count).map(_ => none) }
+
+// Typing this green can't take the model's total over the cycle. A phase's minimum adds nothing to
+// greens that keep the minimums, so it's safe whatever they are. For more, they have to be known.
+spec fn keeps_total(held: [Seconds?], phase: Size, green: Seconds, junction: Plan) -> Bool {
+  junction.minimums.get(phase) == green
+    or (held.all(known => known is not none)
+      and held.with_item_at(phase, some(green)).sum(known => known else 0) + junction.gaps.sum()
+        <= junction.cycle)
+}
 
 // Why the model didn't do as it was asked.
 type Setback = refused(words: Text, is_ready: Bool) | broke_down(Text)
@@ -67,6 +76,7 @@ fn Session.play_opening(edit self) {
 
 pub fn Session.try_plan(edit self, plan: Plan) -> Outcome {
   require @is_ready
+  proved require is_same_junction(plan, @study.start)
 
   // The model is run at most once, and the result has figures just if that run gave them.
   claim Session.run_model.calls.size <= 1
@@ -92,6 +102,7 @@ pub fn Session.try_plan(edit self, plan: Plan) -> Outcome {
 }
 
 fn Session.run_plan(edit self, plan: Plan) -> Score {
+  proved require is_same_junction(plan, @study.start)
   claim if succeeds { not @dials.is_in_doubt and @dials.greens == plan.greens }
 
   phases = @dials.to_retype(plan)
@@ -114,6 +125,8 @@ fn Session.run_plan(edit self, plan: Plan) -> Score {
 
 fn Session.set_green(edit self, phase: Size, green: Seconds) {
   proved require @dials.is_in_doubt and phase < @held.size
+  proved require @study.start.minimums.get(phase) is some(minimum) and green >= minimum
+  proved require if @study.dialogue.checks_total { keeps_total(@held, phase, green, @study.start) }
   claim @dials == old @dials
   claim before Session.play(_, steps) { steps == (old @study).steps_to_set(phase, green) }
   claim if succeeds { Session.play returned _ }
