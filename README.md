@@ -39,7 +39,7 @@ Options come before the model's program, and whatever follows that is passed to 
 | 4 | The results couldn't be written |
 
 ## Writing a study
-Start from [demo/high_street.json](demo/high_street.json). `cycle` is in seconds. Each of the `phases` has a `name`, the `green` to start from, a `min_green`, and the safety `gap` that follows it. Give it an `id` if the model doesn't number its phases from 1. Start from the greens that the model loads, if you know them.
+Start from [demo/high_street.json](demo/high_street.json). `cycle` is in seconds. Each of the `phases` has a `name`, the `green` to start from, a `min_green`, and the safety `gap` that follows it. Give it an `id` if the model doesn't number its phases from 1. If the model checks its total as each green is typed, give `checks_total`, and you can start from any plan.
 
 The `dialogue` has these fields, of which those in brackets may be left out:
 
@@ -54,6 +54,7 @@ The `dialogue` has these fields, of which those in brackets may be left out:
 | `refusals` | Phrases that only appear when the model refuses a value or a plan |
 | `vehicle_delay`, `pedestrian_wait` | Patterns for figures in the report. If there are several, the figures are added |
 | (`green_used`) | A pattern for the green that the report says it used for `{phase}`. Give it if you can, since it catches a value that the model ignored or altered |
+| (`checks_total`) | `true` if the model refuses a green that takes its total over the cycle. In a new session or after a refusal, every green is then set to its `min_green` before the plan's are typed. The model has to take those minimums, since a refusal of one counts as a refusal of the plan |
 
 A step is a line to `type`, and the prompt to wait `until` if that isn't the usual one. The last step of `opening`, `set_green` and `run` has to lead back to the usual one.
 
@@ -80,6 +81,7 @@ Proved:
 - The trials, counting confirmations, never exceed the budget, and each types the `run` steps at most once.
 - The search never gives the model the same greens twice, so it never goes back to a refused plan.
 - The `run` steps are only typed once the model has taken all of that plan's greens, in this session and since its last refusal. After an accepted plan, no green is retyped unless it changes.
+- No green is typed that's below its minimum. With `checks_total`, each one that's typed either is that minimum, which can't raise the total of a plan that keeps the minimums, or is typed when all of the model's greens are known and leaves them within the cycle.
 - The driver stops each copy of the model before it starts the next, and before it exits normally.
 
 Where the proofs stop:
@@ -89,6 +91,6 @@ Where the proofs stop:
 - They take the study's word for what its steps do. If `opening` or `set_green` also runs the model, that isn't counted.
 
 Only tested:
-- Decoding the study, filling in and typing its steps, reading figures and refusals from replies, and printing the results. These are compared with a model's own log, on generated junctions of three to five phases. The models refuse a plan or a single green, and then keep, roll back, reload or scramble their greens, or ask a question that may look like their prompt. Others crash, hang, flood the terminal or remember earlier runs. Figures are also read from generated rows of whole numbers and decimals whose columns run together.
+- Decoding the study, filling in and typing its steps, reading figures and refusals from replies, and printing the results. These are compared with a model's own log, on generated junctions of three to five phases. The models refuse a plan or a single green, and then keep, roll back, reload or scramble their greens, or ask a question that may look like their prompt. Others check their total at each green, starting from any plan, or crash, hang, flood the terminal or remember earlier runs. Figures are also read from generated rows of whole numbers and decimals whose columns run together.
 - That stopping a model leaves none of its processes running, and that none is left if the driver is interrupted or killed.
 - How good the plans are. The search is a heuristic, and needn't find the best plans that exist. On a test junction of four phases it does with a budget of a few thousand, and covers nine tenths as much of the tradeoff with 150.

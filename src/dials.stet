@@ -2,9 +2,9 @@
 // retype those that change.
 import ./plan { Plan, Seconds }
 
-// The greens can only be relied on just after the model has accepted a plan. A refusal may leave it
-// with what was typed, the plan before, the greens that it loaded, or anything else. Greens that
-// are in doubt are only a best guess, which sets the order of typing.
+// The greens can only be relied on just after the model has taken a whole set of them, or accepted
+// a plan. A refusal may leave it with what was typed, the plan before, the greens that it loaded,
+// or anything else. Greens that are in doubt are only a best guess, which sets the order of typing.
 pub type Dials { pub readonly greens: List<Seconds>, pub readonly is_in_doubt: Bool }
 
 // A new session probably holds the study's starting plan, but it may not.
@@ -12,14 +12,20 @@ pub fn Dials.new(start: Plan) -> Dials { Dials { greens: start.greens, is_in_dou
 
 // Returns the phases to retype. Those that lose green come first, so that the total doesn't exceed
 // the cycle on the way, which a model might refuse.
-pub fn Dials.to_retype(self, plan: Plan) -> List<Size> {
-  require plan.greens.size == @greens.size
+pub fn Dials.to_retype(self, greens: [Seconds]) -> List<Size> {
+  require greens.size == @greens.size
   claim every phase in 0..@greens.size {
-    result.has(phase) == (@is_in_doubt or @greens[phase] != plan.greens[phase])
+    result.has(phase) == (@is_in_doubt or @greens[phase] != greens[phase])
+  }
+
+  claim every at, later in result {
+    if greens[later] < @greens[later] {
+      every earlier in result[..at] { greens[earlier] < @greens[earlier] }
+    }
   }
 
   var phases = List<Size>()
-  for phase, green in plan.greens {
+  for phase, green in greens {
     if green < @greens[phase] {
       phases.insert(0, phase)
     } else if green > @greens[phase] or @is_in_doubt {
@@ -30,7 +36,8 @@ pub fn Dials.to_retype(self, plan: Plan) -> List<Size> {
   phases
 }
 
-pub fn Dials.note_trial_begun(edit self) { @is_in_doubt = true }
+// The model is about to be asked something that it may refuse.
+pub fn Dials.note_asking(edit self) { @is_in_doubt = true }
 
 pub fn Dials.note_typed(edit self, phase: Size, green: Seconds) { @greens[phase] = green }
 

@@ -20,6 +20,7 @@ pub type Session {
   claim @held.size == @dials.greens.size
   // The driver's record is right whenever it's relied on.
   claim @dials.is_in_doubt or holds_greens(@held, @dials.greens)
+  claim @dials.is_in_doubt or @dials.greens.sum() + @study.start.gaps.sum() <= @study.start.cycle
 
 spec fn holds_greens(held: [Seconds?], greens: [Seconds]) -> Bool {
   held.size == greens.size and every phase in 0..greens.size { held[phase] == greens[phase] }
@@ -105,22 +106,50 @@ fn Session.run_plan(edit self, plan: Plan) -> Score {
   proved require is_same_junction(plan, @study.start)
   claim if succeeds { not @dials.is_in_doubt and @dials.greens == plan.greens }
 
-  phases = @dials.to_retype(plan)
-  @dials.note_trial_begun()
-  for done, phase in phases {
-    // A phase is either still to be typed, or both the model and the record have its green.
-    invariant every other in 0..plan.greens.size {
-      phases[done..].has(other)
-        or (@held[other] == plan.greens[other] and @dials.greens[other] == plan.greens[other])
-    }
+  // If the model's greens are in doubt, only a minimum is sure not to raise its total.
+  if @study.dialogue.checks_total and @dials.is_in_doubt { @change_greens(plan.minimums) }
+  @change_greens(plan.greens)
 
-    @set_green(phase, plan.greens[phase])
-    @dials.note_typed(phase, plan.greens[phase])
-  }
-
+  @dials.note_asking()
   score = @run_model(plan)
   @dials.note_accepted()
   score
+}
+
+fn Session.change_greens(edit self, greens: [Seconds]) {
+  proved require greens.size == @study.start.minimums.size
+  proved require every phase, minimum in @study.start.minimums { greens[phase] >= minimum }
+  proved require greens.sum() + @study.start.gaps.sum() <= @study.start.cycle
+  proved require if @study.dialogue.checks_total and @dials.is_in_doubt {
+    greens == @study.start.minimums
+  }
+
+  claim if succeeds { not @dials.is_in_doubt and @dials.greens == greens }
+
+  phases = @dials.to_retype(greens)
+  @dials.note_asking()
+  for done, phase in phases {
+    // A phase is either still to be typed, or both the model and the record have its green.
+    invariant every other in 0..greens.size {
+      phases[done..].has(other)
+        or (@held[other] == greens[other] and @dials.greens[other] == greens[other])
+    }
+
+    // If they were known, they still are, and the total has stayed within the cycle.
+    invariant if not old @dials.is_in_doubt {
+      holds_greens(@held, @dials.greens)
+        and @dials.greens.sum() + @study.start.gaps.sum() <= @study.start.cycle
+    }
+
+    invariant every other in 0..greens.size {
+      @dials.greens[other] == greens[other] or @dials.greens[other] == (old @dials.greens)[other]
+    }
+
+    @set_green(phase, greens[phase])
+    @dials.note_typed(phase, greens[phase])
+  }
+
+  @dials.note_accepted()
 }
 
 fn Session.set_green(edit self, phase: Size, green: Seconds) {

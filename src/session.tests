@@ -49,6 +49,26 @@ test "every green is typed again after a refusal, and then only those that chang
       + "SET 3,8,SET 2,15,RUN,"
 }
 
+const checking_study = study_json.replace(`"refusals"`, `"checks_total": true, "refusals"`)
+
+test "with checks_total, the minimums come first in a new session and after a refusal" {
+  refusal = setting(2) + ["*** TOO BUSY\r\nOK> "]
+  var session = opened(setting(6) + [report] + refusal + setting(5) + [report], checking_study)
+  expect session.try_plan(plan_of([20, 15, 10])) == scored
+  expect session.try_plan(plan_of([24, 11, 10])) == :refused("*** TOO BUSY")
+  expect session.try_plan(plan_of([24, 15, 6])) == scored
+  expect typed()
+    == "HIGHST,SET 3,6,SET 2,7,SET 1,7,SET 1,20,SET 2,15,SET 3,10,RUN,"
+      + "SET 2,11,SET 1,24,RUN,"
+      + "SET 3,6,SET 2,7,SET 1,7,SET 1,24,SET 2,15,RUN,"
+}
+
+test "a refusal of one of those minimums is a refusal of the plan" {
+  var session = opened(setting(1) + ["SECONDS? ", "*** TOO SHORT\r\nOK> ", ""], checking_study)
+  expect session.try_plan(plan_of([20, 15, 10])) == :refused("*** TOO SHORT")
+  expect typed() == "HIGHST,SET 3,6,SET 2,7,"
+}
+
 test "a refusal only leaves the session ready if the usual prompt follows it" {
   (replies, is_ready) = each(
     (["*** NO\r\nOK> ", ""][..], true),

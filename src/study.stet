@@ -33,7 +33,7 @@ pub data Dialogue {
   vehicle_delay: Patterns,
   pedestrian_wait: Patterns,
   green_used: Pattern?,
-  checks_total: Bool = false,
+  checks_total: Bool = false,  // The model refuses a green that takes its total over the cycle.
 }
 
 data PhaseEntry { name: Phrase, id: PhaseId?, green: Seconds, min_green: Seconds, gap: Seconds }
