@@ -25,6 +25,7 @@ pub data Step { line: Line, until: Phrase? }
 pub data Dialogue {
   prompt: Phrase,
   first_prompt: Phrase?,
+  exact_prompts: Bool = false,
   opening: List<Step> = [],
   set_green: GreenSteps,
   run: Steps,

@@ -87,3 +87,24 @@ Main  Side  Walk  Vehicle delay  Pedestrian wait
   11    10     9             38               21
   10    10    10             40               20
 """)
+
+# It pauses after lines that end as its prompt does.
+STAR_PROMPT = r"""
+echo '*** JUNCTION MODEL ***'; sleep 0.2
+while printf '* '; read cmd p s; do
+  case $cmd in
+    SET) eval "g$p=$s" ;;
+    RUN) echo '*** RESULTS ***'; sleep 0.2
+         echo "DELAY $((50 - g1))"; echo "WAIT $((30 - g2))" ;;
+  esac
+done
+"""
+expect_results(dials("-b 2", STAR_PROMPT, prompt="*", exact_prompts=True), """\
+Tried 1 plan (0 refused, 0 unanswered), and 1 again to confirm.
+The search stopped because the budget was spent.
+The starting plan 12/8 gave delay 38 and wait 22.
+
+Recommended greens in seconds, each confirmed in a fresh session:
+Main  Walk  Vehicle delay  Pedestrian wait
+  12     8             38               22
+""")
