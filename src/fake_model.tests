@@ -1,6 +1,7 @@
 // A model of three or more phases, which runs as a child process on the simulated machine. It keeps
 // a log of what it was asked to run, so that tests needn't take the driver's word for that.
 import io
+import tasks
 
 // What it does with a plan that has under 12 s for the main road or over 20 s for walking, or with
 // a green that's too long.
@@ -22,12 +23,21 @@ pub table Prompts | usual: Str | seconds: Str | go_on: Str {
   all_alike       | "?"        | "?"          | "?"
 }
 
+// A line that it may print before any of those, and pause after. It has that prompt in it.
+pub table Heading | before: Str | after: Str {
+  ends_alike      | "== "       | "\r\n"
+  touches         | "X"         | " \r\n"
+  blank_follows   | "  - "      | "\r\n \r\n"
+  starts_alike    | ""          | " ==\r\n"
+}
+
 // The figures are none if it objected.
 pub data Run { session: Int, greens: List<Int>, retyped: Int, figures: (Int, Int)? }
 
 pub port Lab {
   start_session() -> Int?
   prompts_shown() -> Prompts
+  next_heading() -> Heading?
   loaded_greens() -> List<Int>
   scrambled(greens: List<Int>) -> List<Int>
   allows_green(seconds: Int, total: Int) -> Bool
@@ -41,6 +51,7 @@ pub port Lab {
 
 pub shared type FakeLab {
   pub prompts: Prompts = :distinct_ones,
+  pub headings: List<Heading?> = [none],  // It goes round these, with one for each prompt.
   pub on_bad_plan: Objection = :refuses,
   pub at_first: List<Objection> = [],  // It uses these up before it settles on `on_bad_plan`.
   pub loads: List<Int> = [15, 15, 15],  // These aren't the sample study's greens.
@@ -51,10 +62,11 @@ pub shared type FakeLab {
   pub licenses: Int = 1_000,
   pub gets_more_licenses: Bool = false,  // after it has once failed to start
   pub sessions: Int = 0,
+  pub breakdowns: Int = 0,
   pub runs: List<Run> = [],
   pub typed_greens: List<(Int, Int)> = [],  // each with its phase, counting from 0
-  pub quits: List<Int> = [],                // the sessions that were asked to quit
-  pub stray_lines: List<Text> = [],         // what was typed at a question that followed a refusal
+  pub quits: List<Int> = [],  // the sessions that were asked to quit
+  pub stray_lines: List<Text> = [],  // what was typed in a pause, or at a question after a refusal
 }
 
 pub FakeLab is Lab {
@@ -69,6 +81,13 @@ pub FakeLab is Lab {
   }
 
   fn prompts_shown(self) -> Prompts { @prompts }
+
+  fn next_heading(edit self) -> Heading? {
+    heading = @headings.remove(0)
+    @headings.push(heading)
+    heading
+  }
+
   fn loaded_greens(self) -> List<Int> { @loads }
 
   fn scrambled(self, greens: List<Int>) -> List<Int> {
@@ -79,7 +98,12 @@ pub FakeLab is Lab {
     seconds <= @max_green and total <= @max_total
   }
 
-  fn objection(edit self) -> Objection { @at_first.pop() else @on_bad_plan }
+  fn objection(edit self) -> Objection {
+    objection = @at_first.pop() else @on_bad_plan
+    if objection is :crashes | :hangs { @breakdowns += 1 }
+    objection
+  }
+
   fn drift(self) -> Int { @delay_per_run }
   fn log(edit self, run: Run) { @runs.push(run) }
   fn log_green(edit self, phase: Int, seconds: Int) { @typed_greens.push((phase, seconds)) }
@@ -93,9 +117,17 @@ pub fn figures_for(greens: [Int]) -> (Int, Int)? {
 }
 
 // Returns an empty line once the terminal has hung up.
+fn read_line(edit input: io.Reader) -> Text { (input.read_until('\r') else return "").utf8_lossy() }
+
 fn ask(edit input: io.Reader, prompt: Str) -> Text {
-  io.write_stdout(prompt)
-  (input.read_until('\r') else return "").utf8_lossy()
+  if Lab.next_heading() is some(heading) {
+    io.write_stdout("{heading.before}{prompt}{heading.after}")
+    early = tasks.limit_waits(1s, () => read_line(edit input)) catch _ { "" }
+    if early != "" { Lab.log_stray_line(early) }
+  }
+
+  io.write_stdout("{prompt} ")
+  read_line(edit input)
 }
 
 fn number_in(word: Str) -> Int { word.to_int() else panic("the driver typed {word}") }
@@ -108,16 +140,16 @@ pub fn run_model() -> u8 {
 fn converse() {
   session = Lab.start_session() else return io.write_stdout("NO LICENSE\r\n")
   var input = io.stdin()
-  if ask(edit input, "SITE? ") != "HIGHST" { return }
+  if ask(edit input, "SITE?") != "HIGHST" { return }
 
   prompts = Lab.prompts_shown()
   var greens = Lab.loaded_greens(), accepted = greens, retyped = 0, drift = 0
   loop {
-    line = ask(edit input, "{prompts.usual} ")
+    line = ask(edit input, prompts.usual)
     var refusal = "*** NO\r\n", question = prompts.go_on
     if line.strip_prefix("SET ") is some(id) {
       phase = number_in(id) - 1
-      seconds = number_in(ask(edit input, "{prompts.seconds} "))
+      seconds = number_in(ask(edit input, prompts.seconds))
       Lab.log_green(phase, seconds)
       if Lab.allows_green(seconds, greens.sum() - greens[phase] + seconds) {
         greens[phase] = seconds
@@ -147,14 +179,15 @@ fn converse() {
       :refuses_and_reloads => greens = Lab.loaded_greens()
       :refuses_and_scrambles => greens = Lab.scrambled(greens)
       :refuses_and_asks_again => {
-        answer = ask(edit input, "{refusal}{question} ")
+        io.write_stdout(refusal)
+        answer = ask(edit input, question)
         if answer != "" { Lab.log_stray_line(answer) }
         return
       }
       :refuses_and_stops => return io.write_stdout(refusal)
       :crashes => return
       :hangs => {
-        _ = ask(edit input, "")
+        _ = read_line(edit input)
         continue
       }
     }

@@ -1,6 +1,6 @@
 // These tests run the real main on a simulated machine, against the model in fake_model.tests.
 import server/scenarios { CommandResult, run_command, write_file }
-import ./fake_model { FakeLab, Lab, Objection, Prompts, Run, figures_for, run_model }
+import ./fake_model { FakeLab, Heading, Lab, Objection, Prompts, Run, figures_for, run_model }
 import ./samples { study_json }
 
 with Lab = FakeLab {}
@@ -153,6 +153,7 @@ fn expect_faithful(junction: Junction, budget: Int) {
   }
 
   if result.exit_code == 3 {
+    expect Lab.breakdowns == 1
     expect Lab.sessions == 1 and Lab.runs.size <= 1 and Lab.runs.all(run => run.figures is none)
     return
   }
@@ -220,6 +221,28 @@ test "with checks_total, the order of typing gets no plan refused, whichever pla
     Lab.loads = some_plan(junction, loaded)
     Lab.scrambles_to = some_plan(junction, scrambled)
     Lab.max_total = Lab.loads.sum()
+    Lab.at_first = at_first
+    Lab.on_bad_plan = objection
+    Lab.max_green = max_green
+    expect_faithful(junction, budget)
+  })
+}
+
+type Headings = List<Heading?> where it.size > 0
+
+test "with exact_prompts, no line that only has a prompt in it is answered" (
+  junction: Junction,
+  prompts: Prompts,
+  headings: Headings,
+  at_first: List<Objection>,
+  objection: Objection,
+  max_green: MaxGreen,
+  budget: SmallBudget,
+) with scenarios {
+  with_model(() => {
+    Lab.prompts = prompts
+    set_up(junction, `"exact_prompts": true,`)
+    Lab.headings = headings
     Lab.at_first = at_first
     Lab.on_bad_plan = objection
     Lab.max_green = max_green
