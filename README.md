@@ -45,8 +45,9 @@ The `dialogue` has these fields, of which those in brackets may be left out:
 
 | Field | Meaning |
 |-|-|
-| `prompt` | The text that the model's output ends with when it wants a command. Give its whole line, so that it can't be mistaken for part of a report. If you give only its end, the model is restarted after every refusal |
+| `prompt` | The text that the model's output ends with when it wants a command. Give its whole line, so that part of a report is less likely to be mistaken for it. If you give only its end, the model is restarted after every refusal |
 | (`first_prompt`) | The prompt at the start, if that's different |
+| (`exact_prompts`) | `true` if `prompt`, `first_prompt` and each `until` only count when they're the whole of the last line that isn't blank, ignoring spaces at either end. Give it if other lines can end as a prompt does, as `*** RESULTS ***` does for `*`. A pause partway through a line can still mislead, such as one after that heading's first `*` |
 | (`opening`) | The steps that lead from there to `prompt`, such as loading the junction |
 | `set_green` | The steps that change one green, with `{phase}` for its id and `{seconds}` |
 | `run` | The steps that make the model report |
@@ -91,6 +92,6 @@ Where the proofs stop:
 - They take the study's word for what its steps do. If `opening` or `set_green` also runs the model, that isn't counted.
 
 Only tested:
-- Decoding the study, filling in and typing its steps, reading figures and refusals from replies, and printing the results. These are compared with a model's own log, on generated junctions of three to five phases. The models refuse a plan or a single green, and then keep, roll back, reload or scramble their greens, or ask a question that may look like their prompt. Others check their total at each green, starting from any plan, or crash, hang, flood the terminal or remember earlier runs. Figures are also read from generated rows of whole numbers and decimals whose columns run together.
+- Decoding the study, filling in and typing its steps, reading figures and refusals from replies, and printing the results. These are compared with a model's own log, on generated junctions of three to five phases. The models refuse a plan or a single green, and then keep, roll back, reload or scramble their greens, or ask a question that may look like their prompt. Others check their total at each green, starting from any plan, or pause after a line that has a prompt in it, or crash, hang, flood the terminal or remember earlier runs. Figures are also read from generated rows of whole numbers and decimals whose columns run together.
 - That stopping a model leaves none of its processes running, and that none is left if the driver is interrupted or killed.
 - How good the plans are. The search is a heuristic, and needn't find the best plans that exist. On a test junction of four phases it does with a budget of a few thousand, and covers nine tenths as much of the tradeoff with 150.

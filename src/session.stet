@@ -67,8 +67,9 @@ pub fn Session.open(study: Study, launch: Launch) -> Session {
 }
 
 fn Session.play_opening(edit self) {
-  prompt = @study.dialogue.first_prompt else @study.dialogue.prompt
-  @pty.wait_until(shown => shown.ends_with(prompt.trim())) catch e {
+  dialogue = @study.dialogue
+  prompt = dialogue.first_prompt else dialogue.prompt
+  @pty.wait_until(shown => dialogue.is_at(shown, prompt)) catch e {
     fail Setback.broke_down(describe_silence(e, prompt, @pty.reply()))
   }
 
@@ -222,7 +223,7 @@ fn Session.play(edit self, steps: [Step]) -> Text {
       @pty.type_line(step.line)
       @pty.wait_until(shown => {
         // A refusal may cut the steps short, or be followed by the same question again.
-        shown.ends_with(prompt.trim())
+        dialogue.is_at(shown, prompt)
           or (is_at_any_prompt(shown, dialogue, steps) and refusal_in(shown, dialogue) is not none)
       })
     } catch e {
@@ -245,8 +246,8 @@ fn Session.play(edit self, steps: [Step]) -> Text {
 }
 
 fn is_at_any_prompt(shown: [u8], dialogue: Dialogue, steps: [Step]) -> Bool {
-  shown.ends_with(dialogue.prompt.trim())
-    or steps.any(step => step.until is some(question) and shown.ends_with(question.trim()))
+  dialogue.is_at(shown, dialogue.prompt)
+    or steps.any(step => step.until is some(question) and dialogue.is_at(shown, question))
 }
 
 // After a refusal, the model may ask something that the steps don't expect, and would take the next

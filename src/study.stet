@@ -25,7 +25,7 @@ pub data Step { line: Line, until: Phrase? }
 pub data Dialogue {
   prompt: Phrase,
   first_prompt: Phrase?,
-  exact_prompts: Bool = false,
+  exact_prompts: Bool = false,  // A prompt only counts if it has a line to itself.
   opening: List<Step> = [],
   set_green: GreenSteps,
   run: Steps,
@@ -95,10 +95,16 @@ fn starting_plan(file: StudyFile) -> Plan {
   }
 }
 
+// Returns whether the model's output so far ends with this prompt or question.
+pub fn Dialogue.is_at(self, shown: [u8], prompt: Str) -> Bool {
+  before = shown.trim_end().strip_suffix(prompt.trim()) else return false
+  not @exact_prompts or before.trim_end_chars(" ").last() is none | some('\n')
+}
+
 // Returns whether a question partway through a trial's steps can look just like the usual prompt.
 pub fn Dialogue.has_ambiguous_prompt(self) -> Bool {
   questions = @set_green[..@set_green.size - 1] + @run[..@run.size - 1]
-  questions.any(step => @prompt.trim().ends_with((step.until else @prompt).trim()))
+  questions.any(step => @is_at(@prompt, step.until else @prompt))
 }
 
 // Returns the steps that set one phase's green.

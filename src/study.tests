@@ -52,6 +52,30 @@ test "the usual prompt is ambiguous if it can appear before a command's last ste
   expect Study.parse(study_json.replace(from, to)).dialogue.has_ambiguous_prompt() == is_ambiguous
 }
 
+fn exact_dialogue(source: Str) -> Dialogue {
+  Dialogue { ..Study.parse(source).dialogue, exact_prompts: true }
+}
+
+test "an exact prompt has to be the whole of the last line that isn't blank" {
+  (shown, is_exactly_at, is_loosely_at) = each(
+    ("*", true, true),
+    ("DELAY 1\n  * \n \n", true, true),
+    ("*** RESULTS ***\n", false, true),
+    ("DELAY 1 *", false, true),
+    ("*\nDELAY 1", false, false),
+    ("", false, false),
+  )
+
+  prompt = each("*", " * ")
+  expect exact_dialogue(study_json).is_at(shown, prompt) == is_exactly_at
+  expect Study.parse(study_json).dialogue.is_at(shown, prompt) == is_loosely_at
+}
+
+test "an exact prompt is only ambiguous if a question is just the same" {
+  expect not exact_dialogue(study_json.replace("SECONDS?", ">")).has_ambiguous_prompt()
+  expect exact_dialogue(study_json.replace("SECONDS?", " OK>")).has_ambiguous_prompt()
+}
+
 test "timings that break a rule are refused" {
   expect reason_after(`"cycle": 60`, `"cycle": 61`)
     == "the greens and gaps add up to 60 s, but the cycle is 61 s"
