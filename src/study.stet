@@ -31,6 +31,7 @@ pub data Dialogue {
   run: Steps,
   quit: List<Step> = [],
   refusals: List<Phrase>,
+  after_refusal: List<Phrase> = [],
   vehicle_delay: Patterns,
   pedestrian_wait: Patterns,
   green_used: Pattern?,

@@ -108,3 +108,25 @@ Recommended greens in seconds, each confirmed in a fresh session:
 Main  Walk  Vehicle delay  Pedestrian wait
   12     8             38               22
 """)
+
+# It asks a question after it refuses. Waiting out that reply would take longer than dials() allows.
+ASKS_AGAIN = r"""
+while printf 'OK> '; read cmd p s; do
+  case $cmd in
+    SET) eval "g$p=$s" ;;
+    RUN) if [ $g1 -lt 12 ]; then echo "ERROR MAIN OVER CAPACITY"; printf 'TRY AGAIN (Y/N)? '; read answer
+         else echo "DELAY $((50 - g1))"; echo "WAIT $((30 - g2))"; fi ;;
+  esac
+done
+"""
+expect_error(dials("-b 20", ASKS_AGAIN, after_refusal=[" "]), 2, "blank")
+expect_results(dials("-b 20", ASKS_AGAIN, after_refusal=["TRY AGAIN (Y/N)?"]), """\
+Tried 3 plans (1 refused, 0 unanswered), and 2 again to confirm.
+The search stopped because it had no untried move left.
+The starting plan 12/8 gave delay 38 and wait 22.
+
+Recommended greens in seconds, each confirmed in a fresh session:
+Main  Walk  Vehicle delay  Pedestrian wait
+  13     7             37               23
+  12     8             38               22
+""")
