@@ -15,7 +15,7 @@ pub type Objection =
   | crashes
   | hangs
 
-// Its usual prompt, its question for a green, and one that the study doesn't mention.
+// Its usual prompt, its question for a green, and one that may follow a refusal.
 pub table Prompts | usual: Str | seconds: Str | go_on: Str {
   distinct_ones   | "OK>"      | "SECONDS?"   | "GO ON?"
   short_usual     | "?"        | "SECONDS?"   | "GO ON?"
@@ -37,6 +37,7 @@ pub data Run { session: Int, greens: List<Int>, retyped: Int, figures: (Int, Int
 pub port Lab {
   start_session() -> Int?
   prompts_shown() -> Prompts
+  go_on_question() -> Text
   next_heading() -> Heading?
   loaded_greens() -> List<Int>
   scrambled(greens: List<Int>) -> List<Int>
@@ -51,6 +52,7 @@ pub port Lab {
 
 pub shared type FakeLab {
   pub prompts: Prompts = :distinct_ones,
+  pub goes_on_with_usual_prompt: Bool = false,  // in place of its question of whether to go on
   pub headings: List<Heading?> = [none],  // It goes round these, with one for each prompt.
   pub on_bad_plan: Objection = :refuses,
   pub at_first: List<Objection> = [],  // It uses these up before it settles on `on_bad_plan`.
@@ -62,7 +64,7 @@ pub shared type FakeLab {
   pub licenses: Int = 1_000,
   pub gets_more_licenses: Bool = false,  // after it has once failed to start
   pub sessions: Int = 0,
-  pub breakdowns: Int = 0,
+  pub objections: List<Objection> = [],  // those that it has made
   pub runs: List<Run> = [],
   pub typed_greens: List<(Int, Int)> = [],  // each with its phase, counting from 0
   pub quits: List<Int> = [],  // the sessions that were asked to quit
@@ -82,6 +84,8 @@ pub FakeLab is Lab {
 
   fn prompts_shown(self) -> Prompts { @prompts }
 
+  fn go_on_question(self) -> Text { if @goes_on_with_usual_prompt { @prompts.usual } else { @prompts.go_on } }
+
   fn next_heading(edit self) -> Heading? {
     heading = @headings.remove(0)
     @headings.push(heading)
@@ -100,7 +104,7 @@ pub FakeLab is Lab {
 
   fn objection(edit self) -> Objection {
     objection = @at_first.pop() else @on_bad_plan
-    if objection is :crashes | :hangs { @breakdowns += 1 }
+    @objections.push(objection)
     objection
   }
 
@@ -146,7 +150,7 @@ fn converse() {
   var greens = Lab.loaded_greens(), accepted = greens, retyped = 0, drift = 0
   loop {
     line = ask(edit input, prompts.usual)
-    var refusal = "*** NO\r\n", question = prompts.go_on
+    var refusal = "*** NO\r\n", question = Lab.go_on_question()
     if line.strip_prefix("SET ") is some(id) {
       phase = number_in(id) - 1
       seconds = number_in(ask(edit input, prompts.seconds))

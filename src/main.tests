@@ -153,7 +153,7 @@ fn expect_faithful(junction: Junction, budget: Int) {
   }
 
   if result.exit_code == 3 {
-    expect Lab.breakdowns == 1
+    expect Lab.objections is [:crashes | :hangs]
     expect Lab.sessions == 1 and Lab.runs.size <= 1 and Lab.runs.all(run => run.figures is none)
     return
   }
@@ -201,10 +201,17 @@ test "on any junction, the model runs the listed plans, whatever each refusal do
 }
 
 // Returns a plan for the junction, in which each phase gives its spare green to the one it picks.
-fn some_plan(junction: Junction, picks: [u8; 5]) -> List<Int> {
+fn some_plan(junction: Junction, picks: [u8]) -> List<Int> {
   var greens = junction.map(phase => Int(phase.minimum))
   for index, phase in junction { greens[Int(picks[index]) % junction.size] += phase.spare }
   greens
+}
+
+// Has the model check its total at each green, and only load or scramble to a plan.
+fn check_total(junction: Junction, loaded: [u8], scrambled: [u8]) {
+  Lab.loads = some_plan(junction, loaded)
+  Lab.scrambles_to = some_plan(junction, scrambled)
+  Lab.max_total = Lab.loads.sum()
 }
 
 test "with checks_total, the order of typing gets no plan refused, whichever plan the model holds" (
@@ -218,9 +225,7 @@ test "with checks_total, the order of typing gets no plan refused, whichever pla
 ) with scenarios {
   with_model(() => {
     set_up(junction, `"checks_total": true,`)
-    Lab.loads = some_plan(junction, loaded)
-    Lab.scrambles_to = some_plan(junction, scrambled)
-    Lab.max_total = Lab.loads.sum()
+    check_total(junction, loaded, scrambled)
     Lab.at_first = at_first
     Lab.on_bad_plan = objection
     Lab.max_green = max_green
@@ -247,6 +252,35 @@ test "with exact_prompts, no line that only has a prompt in it is answered" (
     Lab.on_bad_plan = objection
     Lab.max_green = max_green
     expect_faithful(junction, budget)
+  })
+}
+
+test "with after_refusal and any other fields, only a model that hangs is waited out" (
+  junction: Junction,
+  prompts: Prompts,
+  goes_on_with_usual_prompt: Bool,
+  checks_total: Bool,
+  loaded: [u8; 5],
+  exact_prompts: Bool,
+  at_first: List<Objection>,
+  objection: Objection,
+  max_green: MaxGreen,
+  budget: SmallBudget,
+) with scenarios {
+  with_model(() => {
+    Lab.prompts = prompts
+    Lab.goes_on_with_usual_prompt = goes_on_with_usual_prompt
+    flags = "\"checks_total\": {checks_total}, \"exact_prompts\": {exact_prompts},"
+    set_up(junction, "{flags} \"after_refusal\": [\"UNUSED?\", \"{Lab.go_on_question()}\"],")
+    if checks_total { check_total(junction, loaded, loaded.reversed()) }
+    Lab.at_first = at_first
+    Lab.on_bad_plan = objection
+    Lab.max_green = max_green
+
+    started = Clock.monotonic()
+    expect_faithful(junction, budget)
+    hangs = Lab.objections.count(made => made is :hangs)
+    expect Clock.monotonic() - started < 30s * (hangs + 1)
   })
 }
 
