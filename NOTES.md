@@ -3,7 +3,6 @@
 ## Open questions
 - **What does the real model's dialogue look like?** The spec doesn't say, so the study file describes it: the prompts, the lines to type, and where the figures are. The model has to work a line at a time, be able to change one phase's green by itself, and keep its greens after a run that it accepts.
 - **Should `green_used` be required?** Here it isn't, since a report may not give the greens. Without it, a model that silently caps a green gets a plan recommended with another plan's figures, and the exit code is 0.
-- **Does it ask anything after a refusal, such as `TRY AGAIN (Y/N)?`** A study can't give an answer, so each such refusal can cost the whole timeout and a restart. A question whose line is just the usual prompt would be taken for that prompt, unless the study has one like it.
 - **May a green that hasn't changed be retyped after a refusal?** The spec says to retype only what changes, but a refusal can change any of the model's greens unseen. Here they're all retyped then, since otherwise the model could run greens that don't fill the cycle.
 - **Do confirmations come out of the trial budget?** Here they do, so the model never runs more often than the budget says.
 - **Should refusals be remembered from one run to the next?** Here they aren't, since the model's data may have been edited in between.
@@ -18,6 +17,7 @@
 6. The figures beside a plan are the model's figures for that plan, although only the greens that change are retyped.
 7. No copy of the model is left running afterward.
 8. With `checks_total`, the order of typing never gets a plan refused.
+9. Whichever of the dialogue's optional fields I give, the model is only run on the greens of the plan being tried.
 
 ## Other rules
 - Of two plans with the same figures, only the one that was tried first is recommended.
@@ -26,7 +26,8 @@
 - Every green is typed in a new session, and again after any refusal, since the model may have gone back to the plan before or to the greens that it loaded.
 - Greens that go down are typed before those that go up. In a new session or after a refusal, that's judged by the study's greens or those last typed, which is only a guess. With `checks_total`, every phase is then set to its minimum first, and those that the plan gives more are raised.
 - A crash, a hang, an unreadable report or a wrong `green_used` makes a trial "unanswered". It counts against the budget and isn't repeated, and the model is restarted.
-- A model that refuses is restarted too, without the `quit` steps, unless its last line is just the usual prompt. If that prompt also appears partway through `set_green` or `run`, it could be a question, so the model is restarted after every refusal.
+- A model that refuses is restarted too, without the `quit` steps, unless its last line is just the usual prompt, and isn't a question in `after_refusal`. If that prompt also appears partway through `set_green` or `run`, it could be a question, so the model is restarted after every refusal.
+- What the model prints before its first prompt isn't a reply, so refusals and `after_refusal` mean nothing there. `{phase}` and `{seconds}` aren't filled in in `after_refusal`.
 - A plan that fails its confirmation, or is beaten by another's, is listed as withheld. The plans that it had beaten don't take its place.
 - A figure is a number from 0 to about nine billion, rounded to nine decimal places. Fortran's forms are accepted. A negative number or a row of asterisks isn't a figure.
 - For a pattern with a `*` before its `#`, a figure that's left on the line is a word that's a figure by itself, or in the form that the pattern gives its own, as `0.9s` is for `#s`. Such a line doesn't count as a second match.

@@ -53,7 +53,7 @@ pub port Lab {
 pub shared type FakeLab {
   pub prompts: Prompts = :distinct_ones,
   pub goes_on_with_usual_prompt: Bool = false,  // in place of its question of whether to go on
-  pub headings: List<Heading?> = [none],  // It goes round these, with one for each prompt.
+  pub headings: List<Heading?> = [none],        // It goes round these, with one for each prompt.
   pub on_bad_plan: Objection = :refuses,
   pub at_first: List<Objection> = [],  // It uses these up before it settles on `on_bad_plan`.
   pub loads: List<Int> = [15, 15, 15],  // These aren't the sample study's greens.
@@ -84,7 +84,9 @@ pub FakeLab is Lab {
 
   fn prompts_shown(self) -> Prompts { @prompts }
 
-  fn go_on_question(self) -> Text { if @goes_on_with_usual_prompt { @prompts.usual } else { @prompts.go_on } }
+  fn go_on_question(self) -> Text {
+    if @goes_on_with_usual_prompt { @prompts.usual } else { @prompts.go_on }
+  }
 
   fn next_heading(edit self) -> Heading? {
     heading = @headings.remove(0)

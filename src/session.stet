@@ -222,7 +222,7 @@ fn Session.play(edit self, steps: [Step]) -> Text {
     {
       @pty.type_line(step.line)
       @pty.wait_until(shown => {
-        // A refusal may cut the steps short, or be followed by the same question again.
+        // A refusal may cut the steps short, or be followed by a question.
         dialogue.is_at(shown, prompt)
           or (is_at_any_prompt(shown, dialogue, steps) and refusal_in(shown, dialogue) is not none)
       })
@@ -248,13 +248,20 @@ fn Session.play(edit self, steps: [Step]) -> Text {
 fn is_at_any_prompt(shown: [u8], dialogue: Dialogue, steps: [Step]) -> Bool {
   dialogue.is_at(shown, dialogue.prompt)
     or steps.any(step => step.until is some(question) and dialogue.is_at(shown, question))
+    or is_at_question_after_refusal(shown, dialogue)
+}
+
+fn is_at_question_after_refusal(shown: [u8], dialogue: Dialogue) -> Bool {
+  dialogue.after_refusal.any(question => dialogue.is_at(shown, question))
 }
 
 // After a refusal, the model may ask something that the steps don't expect, and would take the next
 // command for the answer. A question such as "TRY AGAIN?" may end as the usual prompt "?" does, so
 // here the prompt has to be the whole line.
 fn is_surely_at_usual_prompt(reply: Str, dialogue: Dialogue) -> Bool {
-  reply.lines().last()?.trim() == dialogue.prompt.trim() and not dialogue.has_ambiguous_prompt()
+  reply.lines().last()?.trim() == dialogue.prompt.trim()
+    and not dialogue.has_ambiguous_prompt()
+    and not is_at_question_after_refusal(reply, dialogue)
 }
 
 // Returns the first line that has a phrase of refusal.

@@ -175,3 +175,34 @@ test "nor does one that ends like it, but isn't among the steps that were refuse
   expect session.try_plan(plan_of([20, 15, 10])) == :refused("*** NO")
   expect not session.is_ready
 }
+
+fn asking_study(question: Str, is_exact: Bool = false) -> Text {
+  fields = "\"after_refusal\": [\"{question}\"], \"exact_prompts\": {is_exact}"
+  study_json.replace(`"refusals"`, "{fields}, \"refusals\"")
+}
+
+test "a listed question after a refusal ends the wait and gets no answer, even if it's the prompt" {
+  question = each("AGAIN?", "OK>")
+  var session = opened(setting(3) + ["*** NO\r\n{question} ", "", ""], asking_study(question))
+  started = Clock.monotonic()
+  expect session.try_plan(plan_of([20, 15, 10])) == :refused("*** NO")
+  expect Clock.monotonic() - started < 1s and not session.is_ready
+  session.close()
+  expect typed() == first_trial
+}
+
+test "with exact_prompts, such a question has to be the whole line too" {
+  is_exact = each(false, true)
+  var session = opened(setting(3) + ["*** NO\r\nOK> ", ""], asking_study(">", is_exact))
+  expect session.try_plan(plan_of([20, 15, 10])) == :refused("*** NO")
+  expect session.is_ready == is_exact
+}
+
+test "without a refusal, such a question means nothing" {
+  var session = opened(setting(3) + [report, "AGAIN? ", ""], asking_study(each("AGAIN?", "OK>")))
+  expect session.try_plan(plan_of([20, 15, 10])) == scored
+  expect session.is_ready
+  expect session.try_plan(plan_of([24, 15, 6])) == :unanswered(
+    `the model ran out of time before the prompt "SECONDS?", and last printed "AGAIN?"`
+  )
+}

@@ -31,7 +31,7 @@ pub data Dialogue {
   run: Steps,
   quit: List<Step> = [],
   refusals: List<Phrase>,
-  after_refusal: List<Phrase> = [],
+  after_refusal: List<Phrase> = [],  // questions that the model may ask then, which get no answer
   vehicle_delay: Patterns,
   pedestrian_wait: Patterns,
   green_used: Pattern?,

@@ -89,6 +89,7 @@ test "timings that break a rule are refused" {
 test "a dialogue that couldn't work is refused" {
   expect reason_after(`{seconds}`, "20").contains(`has to type both {phase} and {seconds}`)
   expect reason_after(`"OK>"`, `" "`).contains("can't be blank")
+  expect reason_after(`"quit"`, `"after_refusal": [" "], "quit"`).contains("can't be blank")
   expect reason_after(`"RUN"`, `"RUN\nRUN"`).contains("can't have control characters")
   expect reason_after(`"WAIT #"`, `"WAIT"`).contains("needs exactly one #")
   expect reason_after(`["WAIT #"]`, "[]").contains("needs at least one pattern")
