@@ -130,3 +130,26 @@ Main  Walk  Vehicle delay  Pedestrian wait
   13     7             37               23
   12     8             38               22
 """)
+
+# Its report doesn't give the greens, and has words and figures after those that are read.
+NO_GREENS = r"""
+while printf 'OK> '; read cmd p s; do
+  case $cmd in
+    SET) if [ $s -lt 8 ]; then echo "ERROR GREEN TOO SHORT"; else eval "g$p=$s"; fi ;;
+    RUN) echo "EAST 380 $((50 - g1)).5 SECS"; echo "WAIT $((30 - g2)) LONGEST 55" ;;
+  esac
+done
+"""
+run = dials("-b 20 -q", NO_GREENS, vehicle_delay=["EAST * #"])
+expect_results(run, """\
+Tried 4 plans (1 refused, 0 unanswered), and 3 again to confirm.
+The search stopped because it had no untried move left.
+The starting plan 12/8 gave delay 38.5 and wait 22.
+
+Recommended greens in seconds, each confirmed in a fresh session:
+Main  Walk  Vehicle delay  Pedestrian wait
+  12     8           38.5             22.0
+  11     9           39.5             21.0
+  10    10           40.5             20.0
+""")
+assert run.stderr == "dials: the study has no green_used, so the greens that the model used weren't checked\n", run
