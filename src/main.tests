@@ -15,6 +15,10 @@ fn with_model(scene: fn()) {
   )
 }
 
+// The sample study has no green_used.
+const unchecked =
+  "dials: the study has no green_used, so the greens that the model used weren't checked\n"
+
 fn label(greens: [Int]) -> Text { greens.map(green => "{green}").join("/") }
 
 fn is_lawful(run: Run) -> Bool {
@@ -33,6 +37,7 @@ test "whatever the model does with a bad plan, it runs just the plans that are l
     expect Lab.runs.any(run => run.figures is none)
     expect Set.of(Lab.runs[..searched].map(run => run.greens)).size == searched
     _ = listed.remove(searched)
+    expect listed.pop() == unchecked.trim()
     expect listed.size == Lab.runs.size
     for index, run in Lab.runs {
       expect is_lawful(run)
@@ -101,7 +106,7 @@ test "recommendations are confirmed, unbeaten and within the budget" (
     expect_sound(rows)
     if drifts { return }
 
-    expect result.exit_code == 0 and result.stderr == ""
+    expect result.exit_code == 0 and result.stderr == unchecked
     for run in Lab.runs {
       (delay, wait) = run.figures else continue
       expect rows.any(row => row[3] <= delay and row[4] <= wait)
@@ -152,6 +157,7 @@ fn expect_faithful(junction: Junction, budget: Int) {
     for index, phase in junction { expect run.greens[index] >= phase.minimum }
   }
 
+  expect result.stderr.count(unchecked) == min(recommended(result.stdout, junction.size).size, 1)
   if result.exit_code == 3 {
     expect Lab.objections is [:crashes | :hangs]
     expect Lab.sessions == 1 and Lab.runs.size <= 1 and Lab.runs.all(run => run.figures is none)
@@ -329,7 +335,7 @@ test "the results of a short run" with scenarios {
         12    15    18            633               42
 
       """
-    expect run_command("-q -b 10 -s study model") == CommandResult { stdout }
+    expect run_command("-q -b 10 -s study model") == CommandResult { stdout, stderr: unchecked }
   })
 }
 
@@ -350,7 +356,8 @@ test "a model that remembers earlier runs has its plans withheld" with scenarios
       12/15/18 gave delay 637 and wait 42, but in a fresh session it gave delay 633 and wait 42
 
       """
-    expect run_command("-q -b 10 -s study model") == CommandResult { exit_code: 1, stdout }
+    expect run_command("-q -b 10 -s study model")
+      == CommandResult { exit_code: 1, stdout, stderr: unchecked }
   })
 }
 

@@ -9,6 +9,7 @@ grep -q '^High St  Right turn  Mill Lane  Walk  Vehicle delay  Pedestrian wait$'
 grep -q 'was refused: \*\*\* ERROR 31' trials
 grep -q 'was refused: \*\*\* ERROR 4' trials
 [ "$(grep -c '^trial' trials)" -le 60 ]
+[ "$(grep -c green_used trials)" = 0 ]  # The demo's study has it, so there's no warning.
 
 # Each row fills the cycle, and has more delay but less waiting than the one above it.
 awk '$1 ~ /^[0-9]+$/ {
