@@ -2,7 +2,6 @@
 
 ## Open questions
 - **What does the real model's dialogue look like?** The spec doesn't say, so the study file describes it: the prompts, the lines to type, and where the figures are. The model has to work a line at a time, be able to change one phase's green by itself, and keep its greens after a run that it accepts.
-- **Should `green_used` be required?** Here it isn't, since a report may not give the greens. Without it, a model that silently caps a green gets a plan recommended with another plan's figures, and the exit code is 0.
 - **May a green that hasn't changed be retyped after a refusal?** The spec says to retype only what changes, but a refusal can change any of the model's greens unseen. Here they're all retyped then, since otherwise the model could run greens that don't fill the cycle.
 - **Do confirmations come out of the trial budget?** Here they do, so the model never runs more often than the budget says.
 - **Should refusals be remembered from one run to the next?** Here they aren't, since the model's data may have been edited in between.

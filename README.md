@@ -55,7 +55,7 @@ The `dialogue` has these fields, of which those in brackets may be left out:
 | `refusals` | Phrases that only appear when the model refuses a value or a plan |
 | (`after_refusal`) | Questions that it may ask after refusing, such as `TRY AGAIN (Y/N)?`. They follow the same rules as prompts, including `exact_prompts`. If a reply has a refusal and ends with one, the wait ends, nothing is typed in answer, and the model is restarted. A question that you leave out can cost the whole timeout, or if it's the same as `prompt`, be taken for that |
 | `vehicle_delay`, `pedestrian_wait` | Patterns for figures in the report. If there are several, the figures are added |
-| (`green_used`) | A pattern for the green that the report says it used for `{phase}`. Give it if you can, since it catches a value that the model ignored or altered |
+| (`green_used`) | A pattern for the green that the report says it used for `{phase}`. Give it if you can, since it catches a value that the model ignored or altered. If a plan is recommended without it, a line on standard error says so, even with `--quiet` |
 | (`checks_total`) | `true` if the model refuses a green that takes its total over the cycle. In a new session or after a refusal, every green is then set to its `min_green` before the plan's are typed. The model has to take those minimums, since a refusal of one counts as a refusal of the plan |
 
 A step is a line to `type`, and the prompt to wait `until` if that isn't the usual one. The last step of `opening`, `set_green` and `run` has to lead back to the usual one.

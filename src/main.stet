@@ -156,6 +156,12 @@ fn main() -> u8 {
     (number, trial) => show_progress(options, number, trial),
   )
   verdict = confirm.verdict(history, confirmations)
+  if study.dialogue.green_used is none and not verdict.recommended.is_empty() {
+    io.print_error(
+      "dials: the study has no green_used, so the greens that the model used weren't checked"
+    )
+  }
+
   io.write_stdout(report.results(study, exploration, verdict)) catch e {
     return complain(exit_output_lost, "the results couldn't be written: {e}")
   }
