@@ -1,11 +1,8 @@
 # Notes
 
 ## Open questions
-- **What does the real model's dialogue look like?** The spec doesn't say, so the study file describes it: the prompts, the lines to type, and where the figures are. The model has to work a line at a time, be able to change one phase's green by itself, and keep its greens after a run that it accepts.
-- **May a green that hasn't changed be retyped after a refusal?** The spec says to retype only what changes, but a refusal can change any of the model's greens unseen. Here they're all retyped then, since otherwise the model could run greens that don't fill the cycle.
-- **Do confirmations come out of the trial budget?** Here they do, so the model never runs more often than the budget says.
-- **Should refusals be remembered from one run to the next?** Here they aren't, since the model's data may have been edited in between.
-- **May a confirmation differ a little from its trial?** Here it may not. A model that draws random numbers needs a fixed seed.
+- **Should a pattern with a `*` before its `#` have to cover words that aren't figures too?** Here it needn't, as the owner asked. So `EAST * # *` fits `EAST 380 40.0 0.9 SECS`, and then reads 0.9 from `EAST 38012345.6 0.9 SECS` without warning.
+- **With `checks_total`, does the real model always take the study's minimums?** They're typed in every new session, since nothing higher is safe whichever plan it holds. If it refuses one, every plan is refused, and the study's minimum has to be raised.
 
 ## Rules that must always hold
 1. In every plan that's tried or recommended, the greens and the safety gaps add up exactly to the cycle, and no green is below its minimum.
@@ -19,6 +16,9 @@
 9. Whichever of the dialogue's optional fields I give, the model is only run on the greens of the plan being tried.
 
 ## Other rules
+- The model has to work a line at a time, be able to change one phase's green by itself, and keep its greens after a run that it accepts.
+- A confirmation may not differ from its trial at all, so a model that draws random numbers needs a fixed seed.
+- Refusals are only remembered for one run, since the model's data may be edited before the next.
 - Of two plans with the same figures, only the one that was tried first is recommended.
 - The search stops early once it has tried every move from each of its best plans. It may also leave one trial of the budget unused.
 - If the starting plan is refused, the search spreads out from it until the model accepts one.
