@@ -1,31 +1,35 @@
 # Notes
 
 ## Open questions
-- **Should a pattern with a `*` before its `#` have to cover words that aren't figures too?** Here it needn't, as the owner asked. So `EAST * # *` fits `EAST 380 40.0 0.9 SECS`, and then reads 0.9 from `EAST 38012345.6 0.9 SECS` without warning.
-- **With `checks_total`, does the real model always take the study's minimums?** They're typed in every new session, since nothing higher is safe whichever plan it holds. If it refuses one, every plan is refused, and the study's minimum has to be raised.
+- **Should the message for a starting green below its minimum name `min_green`?** The newer limits' messages name their fields. This one still says "below its minimum", since a study without those fields has to behave exactly as it did.
 
 ## Rules that must always hold
-1. In every plan that's tried or recommended, the greens and the safety gaps add up exactly to the cycle, and no green is below its minimum.
-2. No recommended plan is beaten by another plan that was tested.
+1. Every plan that's tried or recommended has an allowed cycle, which its greens and the safety gaps fill exactly. No green is typed outside its minimum and maximum.
+2. No recommended plan is beaten by a tested plan of any cycle.
 3. A plan is only recommended if a fresh session of the model gave the same figures for it.
 4. The model never runs more trials than my budget.
 5. The search never tries a plan twice, so it never goes back to one that the model refused.
-6. The figures beside a plan are the model's figures for that plan, although only the greens that change are retyped.
+6. The figures beside a plan are the model's figures for that plan, although only the values that change are retyped.
 7. No copy of the model is left running afterward.
-8. With `checks_total`, the order of typing never gets a plan refused.
-9. Whichever of the dialogue's optional fields I give, the model is only run on the greens of the plan being tried.
+8. With `checks_total`, the order of typing never gets a plan refused, whichever cycle the model loads or goes back to, and however it alters the greens, provided that they keep the minimums and fit its cycle.
+9. Whichever of the dialogue's optional fields I give, the model is only run on the cycle and greens of the plan being tried.
 
 ## Other rules
-- The model has to work a line at a time, be able to change one phase's green by itself, and keep its greens after a run that it accepts.
+- The model has to work a line at a time, be able to change one phase's green by itself, and keep its cycle and greens after a run that it accepts. Without `set_cycle`, it has to hold the study's cycle already.
 - A confirmation may not differ from its trial at all, so a model that draws random numbers needs a fixed seed.
 - Refusals are only remembered for one run, since the model's data may be edited before the next.
 - Of two plans with the same figures, only the one that was tried first is recommended.
 - The search stops early once it has tried every move from each of its best plans. It may also leave one trial of the budget unused.
+- A study has a range whenever `min_cycle` and `max_cycle` differ, even if the step or the greens' limits leave only one cycle to try.
+- When phases share a change of cycle, they do so in proportion to their greens, and the others make up for any that reaches its limit.
 - If the starting plan is refused, the search spreads out from it until the model accepts one.
 - Every green is typed in a new session, and again after any refusal, since the model may have gone back to the plan before or to the greens that it loaded.
-- Greens that go down are typed before those that go up. In a new session or after a refusal, that's judged by the study's greens or those last typed, which is only a guess. With `checks_total`, every phase is then set to its minimum first, and those that the plan gives more are raised.
-- A crash, a hang, an unreadable report or a wrong `green_used` makes a trial "unanswered". It counts against the budget and isn't repeated, and the model is restarted.
-- A model that refuses is restarted too, without the `quit` steps, unless its last line is just the usual prompt, and isn't a question in `after_refusal`. If that prompt also appears partway through `set_green` or `run`, it could be a question, so the model is restarted after every refusal.
+- Greens that go down are typed before those that go up. In a new session or after a refusal, that's judged by the study's greens or those last typed, which is only a guess. With `checks_total`, every phase is then set to its minimum first, and those that the plan gives more are raised. If the model refuses one of those minimums, every plan is refused until the study raises it.
+- A longer cycle is typed before the greens, and a shorter one after them, by the same guess. With `checks_total`, in a new session or after a refusal, it's typed straight after the minimums.
+- With `cycle_alters_greens`, the cycle is typed before the greens. If the study has `checks_total` too, the greens are first made to fit that cycle, and after it every phase is set to its minimum before any is raised.
+- `cycle_alters_greens` means nothing if `set_cycle` is `[]` or left out. `{phase}` isn't filled in in `set_cycle` or `cycle_used`.
+- A crash, a hang, an unreadable report or a wrong `green_used` or `cycle_used` makes a trial "unanswered". It counts against the budget and isn't repeated, and the model is restarted.
+- A model that refuses is restarted too, without the `quit` steps, unless its last line is just the usual prompt, and isn't a question in `after_refusal`. If that prompt also appears partway through `set_green`, `set_cycle` or `run`, it could be a question, so the model is restarted after every refusal.
 - What the model prints before its first prompt isn't a reply, so refusals and `after_refusal` mean nothing there. `{phase}` and `{seconds}` aren't filled in in `after_refusal`.
 - A plan that fails its confirmation, or is beaten by another's, is listed as withheld. The plans that it had beaten don't take its place.
 - A figure is a number from 0 to about nine billion, rounded to nine decimal places. Fortran's forms are accepted. A negative number or a row of asterisks isn't a figure.
