@@ -1,7 +1,8 @@
 import ./history { Figure, Outcome, Score }
+import ./samples { fixed_plan }
 
 fn trial(number: Int, outcome: Outcome) -> Trial {
-  Trial { plan: Plan(10, [number, 10 - number], [0, 0], [0, 0]), outcome }
+  Trial { plan: fixed_plan(10, [number, 10 - number], [0, 0], [0, 0]), outcome }
 }
 
 fn scored(vehicle_delay: Figure, pedestrian_wait: Figure) -> Outcome {

@@ -1,5 +1,9 @@
+import ./samples { fixed_plan }
+
 // Returns a different plan for each number.
-fn numbered_plan(number: Int) -> Plan { Plan(10_000, [number, 10_000 - number], [0, 0], [0, 0]) }
+fn numbered_plan(number: Int) -> Plan {
+  fixed_plan(10_000, [number, 10_000 - number], [0, 0], [0, 0])
+}
 
 fn score_of(delay: Int, wait: Int) -> Score {
   Score { vehicle_delay: Figure.units(delay), pedestrian_wait: Figure.units(wait) }

@@ -13,13 +13,15 @@ import ./session { Session }
 import ./study { Study }
 
 // For claims: the plan's greens fill the cycle of the study that was read, along with that study's
-// gaps, and keep its minimums.
+// gaps, and keep its minimums and maximums.
 spec fn suits_study(plan: Plan) -> Bool {
   any Study.parse returned study {
     is_same_junction(plan, study.start)
       and plan.greens.sum() + study.start.gaps.sum() == study.start.cycle
       and plan.greens.size == study.start.minimums.size
       and every phase, minimum in study.start.minimums { plan.greens[phase] >= minimum }
+      and plan.greens.size == study.start.maximums.size
+      and every phase, maximum in study.start.maximums { plan.greens[phase] <= maximum }
   }
 }
 

@@ -1,45 +1,64 @@
 // A timing plan for one junction. Only this module can make one, so every plan in the program fills
-// its cycle and respects its minimums.
+// its cycle and respects its limits.
 
-pub type Seconds = Int where 0 <= it <= 86_400
+pub const max_seconds = 86_400
 
-// The three lists have an item for each phase. A gap is the safety time that follows a green.
+pub type Seconds = Int where 0 <= it <= max_seconds
+
+// The four lists have an item for each phase. A gap is the safety time that follows a green.
 pub type Plan {
   pub readonly cycle: Seconds,
   pub readonly greens: List<Seconds>,
   pub readonly minimums: List<Seconds>,
+  pub readonly maximums: List<Seconds>,
   pub readonly gaps: List<Seconds>,
 }
   claim @minimums.size == @greens.size and @gaps.size == @greens.size
+  claim @maximums.size == @greens.size
   claim @greens.sum() + @gaps.sum() == @cycle
   claim every phase in 0..@greens.size { @greens[phase] >= @minimums[phase] }
+  claim every phase in 0..@greens.size { @greens[phase] <= @maximums[phase] }
 
 // For claims: the plans differ in nothing but their greens.
 pub spec fn is_same_junction(plan: Plan, other: Plan) -> Bool {
-  plan.cycle == other.cycle and plan.minimums == other.minimums and plan.gaps == other.gaps
+  plan.cycle == other.cycle
+    and plan.minimums == other.minimums
+    and plan.maximums == other.maximums
+    and plan.gaps == other.gaps
 }
 
-pub type PlanError = below_minimum(phase: Size) | wrong_total(total: Int)
+pub type PlanError =
+  | below_minimum(phase: Size)
+  | above_maximum(phase: Size)
+  | wrong_total(total: Int)
 
-pub fn Plan.new(cycle: Seconds, greens: [Seconds], minimums: [Seconds], gaps: [Seconds]) -> Plan {
-  require minimums.size == greens.size and gaps.size == greens.size
+pub fn Plan.new(
+  cycle: Seconds,
+  greens: [Seconds],
+  minimums: [Seconds],
+  maximums: [Seconds],
+  gaps: [Seconds],
+) -> Plan {
+  require minimums.size == greens.size and maximums.size == greens.size and gaps.size == greens.size
   claim succeeds
     == (greens.sum() + gaps.sum() == cycle
-      and every phase in 0..greens.size { greens[phase] >= minimums[phase] })
+      and every phase in 0..greens.size { minimums[phase] <= greens[phase] <= maximums[phase] })
   claim if succeeds {
     result.cycle == cycle
       and result.greens == greens
       and result.minimums == minimums
+      and result.maximums == maximums
       and result.gaps == gaps
   }
 
   for phase, green in greens {
+    if green > maximums[phase] { fail PlanError.above_maximum(phase) }
     if green < minimums[phase] { fail PlanError.below_minimum(phase) }
   }
 
   total = greens.sum(green => Int(green)) + gaps.sum(gap => Int(gap))
   if total != cycle { fail PlanError.wrong_total(total) }
-  Plan { cycle, greens, minimums, gaps }
+  Plan { cycle, greens, minimums, maximums, gaps }
 }
 
 pub fn Plan.phase_count(self) -> Size { @greens.size }
@@ -47,16 +66,20 @@ pub fn Plan.phase_count(self) -> Size { @greens.size }
 // Returns how much green a phase could give away.
 pub fn Plan.spare(self, phase: Size) -> Int { @greens[phase] - @minimums[phase] }
 
-// Moves `step` seconds of green from one phase to another, or as many as the first can spare.
+// Returns how much more green a phase could take.
+fn Plan.headroom(self, phase: Size) -> Int { @maximums[phase] - @greens[phase] }
+
+// Moves `step` seconds of green from one phase to another, or as many as their limits allow.
 pub fn Plan.shifted(self, from: Size, to: Size, step: Size) -> Plan {
   require from < @greens.size and to < @greens.size and from != to
-  claim result.cycle == @cycle and result.minimums == @minimums and result.gaps == @gaps
-  claim result.greens[to] == @greens[to] + min(step, @greens[from] - @minimums[from])
+  claim result.cycle == @cycle and is_same_junction(result, self)
+  claim result.greens[to]
+    == min(@greens[to] + min(step, @greens[from] - @minimums[from]), @maximums[to])
   claim every phase in 0..@greens.size {
     phase == from or phase == to or result.greens[phase] == @greens[phase]
   }
 
-  seconds = min(step, @spare(from))
+  seconds = min(step, min(@spare(from), @headroom(to)))
   var greens = @greens
   greens[from] -= seconds
   greens[to] += seconds

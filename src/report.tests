@@ -1,12 +1,11 @@
-import ./plan { Plan }
-import ./samples { study_json }
+import ./samples { fixed_plan, study_json }
 
 expect with_places(12.5, 2) == "12.50"
 expect with_places(120, 0) == "120"
 expect with_places(0.000000001, 9) == "0.000000001"
 
 fn tradeoff(main: Int, vehicle_delay: Figure, pedestrian_wait: Figure) -> Tradeoff {
-  plan = Plan(60, [main, 35 - main, 10], [7, 7, 6], [5, 4, 6])
+  plan = fixed_plan(60, [main, 35 - main, 10], [7, 7, 6], [5, 4, 6])
   Tradeoff { plan, score: Score { vehicle_delay, pedestrian_wait } }
 }
 

@@ -1,4 +1,10 @@
-// A study that several modules' tests share.
+// Plans and a study that several modules' tests share.
+import ./plan { Plan, Seconds, max_seconds }
+
+// Returns a plan for a junction that has one cycle and no maximum greens.
+pub fn fixed_plan(cycle: Seconds, greens: [Seconds], minimums: [Seconds], gaps: [Seconds]) -> Plan {
+  Plan(cycle, greens, minimums, List.filled(greens.size, Seconds(max_seconds)), gaps)
+}
 
 pub const study_json = `
   {

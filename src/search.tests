@@ -1,4 +1,5 @@
 import ./history { Budget, Outcome, Score, Trial }
+import ./samples { fixed_plan }
 
 // Cars use phases 0 to 2, and queue without end below 20, 8 and 12 seconds. People cross in
 // phase 3.
@@ -13,7 +14,7 @@ fn busy_junction(greens: [Seconds]) -> Outcome {
   :scored(Score { vehicle_delay: Figure.units(delay), pedestrian_wait: Figure.units(wait) })
 }
 
-fn starting_at(greens: [Seconds]) -> Plan { Plan(100, greens, [7, 7, 7, 7], [5, 5, 5, 5]) }
+fn starting_at(greens: [Seconds]) -> Plan { fixed_plan(100, greens, [7, 7, 7, 7], [5, 5, 5, 5]) }
 
 fn searched(start: Plan, budget: Budget, model: fn([Seconds]) -> Outcome) -> History {
   var history = History(start, budget), search = Search(start)
@@ -56,7 +57,7 @@ fn seconds_moved(trials: [Trial], index: Size) -> Int {
 
 test "the first step suits the spare green" {
   expect step_sizes(starting_at([30, 15, 20, 15])) == [8, 4, 2, 1]
-  expect step_sizes(Plan(20, [5, 5], [5, 4], [5, 5])) == [1]
+  expect step_sizes(fixed_plan(20, [5, 5], [5, 4], [5, 5])) == [1]
 }
 
 test "the search starts with large moves and ends with single seconds" {
@@ -89,11 +90,11 @@ test "150 trials, out of 26,235 plans, cover nine tenths of what the true front 
 }
 
 test "if the model refuses everything, each plan is tried once" {
-  history = searched(Plan(12, [2, 2, 5], [1, 1, 1], [1, 1, 1]), 1_000, _ => :refused("no"))
+  history = searched(fixed_plan(12, [2, 2, 5], [1, 1, 1], [1, 1, 1]), 1_000, _ => :refused("no"))
   expect history.trials.size == 28
 }
 
 test "with no spare green or only one phase, there's nothing to try" {
-  start = each(Plan(20, [5, 5], [5, 5], [5, 5]), Plan(20, [15], [5], [5]))
+  start = each(fixed_plan(20, [5, 5], [5, 5], [5, 5]), fixed_plan(20, [15], [5], [5]))
   expect searched(start, 100, _ => :refused("no")).trials.size == 1
 }

@@ -120,6 +120,7 @@ fn Session.run_plan(edit self, plan: Plan) -> Score {
 fn Session.change_greens(edit self, greens: [Seconds]) {
   proved require greens.size == @study.start.minimums.size
   proved require every phase, minimum in @study.start.minimums { greens[phase] >= minimum }
+  proved require every phase, maximum in @study.start.maximums { greens[phase] <= maximum }
   proved require greens.sum() + @study.start.gaps.sum() <= @study.start.cycle
   proved require if @study.dialogue.checks_total and @dials.is_in_doubt {
     greens == @study.start.minimums
@@ -156,6 +157,7 @@ fn Session.change_greens(edit self, greens: [Seconds]) {
 fn Session.set_green(edit self, phase: Size, green: Seconds) {
   proved require @dials.is_in_doubt and phase < @held.size
   proved require @study.start.minimums.get(phase) is some(minimum) and green >= minimum
+  proved require @study.start.maximums.get(phase) is some(maximum) and green <= maximum
   proved require if @study.dialogue.checks_total { keeps_total(@held, phase, green, @study.start) }
   claim @dials == old @dials
   claim before Session.play(_, steps) { steps == (old @study).steps_to_set(phase, green) }

@@ -1,5 +1,5 @@
 import exec { FakeExec, FakeStreams, Script, ScriptStep, Scripts }
-import ./samples { study_json }
+import ./samples { fixed_plan, study_json }
 
 with Exec, Scripts = FakeExec.new(), Net = FakeStreams.new()
 
@@ -18,7 +18,10 @@ fn setting(count: Size) -> List<Str> {
   replies
 }
 
-fn plan_of(greens: [Int]) -> Plan { Plan(60, greens.map(green => green), [7, 7, 6], [5, 4, 6]) }
+fn plan_of(greens: [Int]) -> Plan {
+  fixed_plan(60, greens.map(green => green), [7, 7, 6], [5, 4, 6])
+}
+
 fn typed() -> Text { Exec.stdin_of(0).replace("\r", ",") }
 
 const report = "DELAY 12.5\r\nWAIT 30\r\nOK> "

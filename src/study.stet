@@ -1,7 +1,7 @@
 // The study file, which describes a junction and how to talk to its model.
 import json { Json }
 import ./figures { Pattern }
-import ./plan { Plan, Seconds }
+import ./plan { Plan, Seconds, max_seconds }
 
 // A terminal would act on a control character, and a newline would make one line into two.
 pub type Line = Text
@@ -38,7 +38,15 @@ pub data Dialogue {
   checks_total: Bool = false,  // The model refuses a green that takes its total over the cycle.
 }
 
-data PhaseEntry { name: Phrase, id: PhaseId?, green: Seconds, min_green: Seconds, gap: Seconds }
+data PhaseEntry {
+  name: Phrase,
+  id: PhaseId?,
+  green: Seconds,
+  min_green: Seconds,
+  max_green: Seconds?,
+  gap: Seconds,
+}
+
 data StudyFile { cycle: Seconds, phases: List<PhaseEntry>, dialogue: Dialogue }
 
 Step is Json { line as "type" }
@@ -77,6 +85,7 @@ spec fn has_timings_of(plan: Plan, file: StudyFile) -> Bool {
     and every index, phase in file.phases {
       plan.greens.get(index) == phase.green
         and plan.minimums.get(index) == phase.min_green
+        and plan.maximums.get(index) == (phase.max_green else max_seconds)
         and plan.gaps.get(index) == phase.gap
     }
 }
@@ -84,11 +93,13 @@ spec fn has_timings_of(plan: Plan, file: StudyFile) -> Bool {
 fn starting_plan(file: StudyFile) -> Plan {
   greens = file.phases.map(phase => phase.green)
   minimums = file.phases.map(phase => phase.min_green)
+  maximums: List<Seconds> = file.phases.map(phase => phase.max_green else max_seconds)
   gaps = file.phases.map(phase => phase.gap)
-  Plan(file.cycle, greens, minimums, gaps) catch e {
+  Plan(file.cycle, greens, minimums, maximums, gaps) catch e {
     fail InvalidStudy {
       reason: match e {
         :below_minimum(phase) => "the green of {file.phases[phase].name} is below its minimum"
+        :above_maximum(phase) => "the green of {file.phases[phase].name} is above its max_green"
         :wrong_total(total) =>
           "the greens and gaps add up to {total} s, but the cycle is {file.cycle} s"
       },

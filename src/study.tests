@@ -1,4 +1,4 @@
-import ./samples { study_json }
+import ./samples { fixed_plan, study_json }
 
 // Returns why the sample study is invalid after this edit.
 fn reason_after(from: Str, to: Str) -> Text {
@@ -9,7 +9,7 @@ fn reason_after(from: Str, to: Str) -> Text {
 
 test "a study gives the starting plan" {
   study = Study.parse(study_json)
-  expect study.start == Plan(60, [20, 15, 10], [7, 7, 6], [5, 4, 6])
+  expect study.start == fixed_plan(60, [20, 15, 10], [7, 7, 6], [5, 4, 6])
   expect study.phases.map(phase => phase.name) == ["Main", "Side", "Walk"]
 }
 
@@ -84,6 +84,13 @@ test "timings that break a rule are refused" {
   expect reason_after(`"gap": 4`, `"gap": -4`).contains("phases[1].gap")
   expect reason_after(`"green": 15`, `"green": 15.5`).contains("phases[1].green")
   expect reason_after(`"name": "Side"`, `"name": "Side", "id": "1"`) == "two phases have the id 1"
+}
+
+test "a phase may have a maximum, which its starting green has to keep" {
+  study = Study.parse(study_json.replace(`"gap": 4`, `"max_green": 15, "gap": 4`))
+  expect study.start.maximums == [86_400, 15, 86_400]
+  expect reason_after(`"gap": 4`, "\"max_green\": {each(14, 0)}, \"gap\": 4")
+    == "the green of Side is above its max_green"
 }
 
 test "a dialogue that couldn't work is refused" {

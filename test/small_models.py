@@ -5,13 +5,13 @@ import os
 import subprocess
 from pathlib import Path
 
-TWO_PHASES = [("Main", 12, 10), ("Walk", 8, 7)]  # Each has a name, a green and a minimum.
+TWO_PHASES = [("Main", 12, 10), ("Walk", 8, 7)]  # Each has a name, a green, a minimum and perhaps a maximum.
 
 
 def dials(options, model, phases=TWO_PHASES, **dialogue):
     study = {
-        "cycle": sum(green + 5 for _, green, _ in phases),
-        "phases": [{"name": name, "green": green, "min_green": low, "gap": 5} for name, green, low in phases],
+        "cycle": sum(green + 5 for _, green, *_ in phases),
+        "phases": [dict(zip(["name", "green", "min_green", "max_green"], phase), gap=5) for phase in phases],
         "dialogue": {
             "prompt": "OK>",
             "set_green": [{"type": "SET {phase} {seconds}"}],
@@ -153,3 +153,26 @@ Main  Walk  Vehicle delay  Pedestrian wait
   10    10           40.5             20.0
 """)
 assert run.stderr == "dials: the study has no green_used, so the greens that the model used weren't checked\n", run
+
+# Its cycle can't be changed, and the study's maximums leave just two plans.
+FIXED_CYCLE = r"""
+c=30 g1=12 g2=8
+while printf 'OK> '; read cmd a b; do
+  case $cmd in
+    SET) eval "g$a=$b" ;;
+    CYCLE) echo "ERROR UNKNOWN COMMAND" ;;
+    RUN) if [ $((g1 + g2 + 10)) != $c ]; then echo "ERROR CYCLE NOT FILLED"; continue; fi
+         echo "CYCLE TIME $c"; echo "DELAY $((70 + c - 4 * g1))"; echo "WAIT $((2 * c - 4 * g2))" ;;
+  esac
+done
+"""
+expect_results(dials("-b 40", FIXED_CYCLE, [("Main", 12, 10, 12), ("Walk", 8, 7, 9)]), """\
+Tried 2 plans (0 refused, 0 unanswered), and 2 again to confirm.
+The search stopped because it had no untried move left.
+The starting plan 12/8 gave delay 52 and wait 28.
+
+Recommended greens in seconds, each confirmed in a fresh session:
+Main  Walk  Vehicle delay  Pedestrian wait
+  12     8             52               28
+  11     9             56               24
+""")
