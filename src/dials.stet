@@ -1,11 +1,16 @@
-// What the driver knows of the greens that one session of the model holds, so that it only has to
-// retype those that change.
+// What the driver knows of the cycle and greens that one session of the model holds, so that it
+// only has to retype those that change.
 import ./plan { Plan, Seconds }
 
 // The greens can only be relied on just after the model has taken a whole set of them, or accepted
 // a plan. A refusal may leave it with what was typed, the plan before, the greens that it loaded,
 // or anything else. Greens that are in doubt are only a best guess, which sets the order of typing.
-pub type Dials { pub readonly greens: List<Seconds>, pub readonly is_in_doubt: Bool }
+pub type Dials {
+  pub readonly greens: List<Seconds>,
+  pub readonly is_in_doubt: Bool,
+  // the last that it took, unless there's been a refusal since
+  pub readonly cycle: Seconds? = none,
+}
 
 // A new session probably holds the study's starting plan, but it may not.
 pub fn Dials.new(start: Plan) -> Dials { Dials { greens: start.greens, is_in_doubt: true } }
@@ -37,8 +42,13 @@ pub fn Dials.to_retype(self, greens: [Seconds]) -> List<Size> {
 }
 
 // The model is about to be asked something that it may refuse.
-pub fn Dials.note_asking(edit self) { @is_in_doubt = true }
+pub fn Dials.note_asking(edit self) {
+  @is_in_doubt = true
+  @cycle = none
+}
 
 pub fn Dials.note_typed(edit self, phase: Size, green: Seconds) { @greens[phase] = green }
+
+pub fn Dials.note_cycle(edit self, cycle: Seconds?) { @cycle = cycle }
 
 pub fn Dials.note_accepted(edit self) { @is_in_doubt = false }

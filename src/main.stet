@@ -79,11 +79,12 @@ claim before exec.start {
 // The model is only run in a trial.
 claim never uses Session.run_model except [Session.try_plan]
 
-// Between a session's opening and its end, all that's typed goes through the two functions that
-// keep track of the model's greens.
+// Between a session's opening and its end, all that's typed goes through the three functions that
+// keep track of the model's cycle and greens.
 claim never uses pty.Pty.type_line except [
   Session.open,
   Session.set_green,
+  Session.set_cycle,
   Session.run_model,
   Session.close,
 ]

@@ -12,14 +12,17 @@ pub type Session {
   dials: Dials,
   pub readonly is_ready: Bool = true,  // It's known to be waiting at its usual prompt.
 
-  // For proofs: the greens that the model is bound to hold. All that's assumed of a model is that
-  // it keeps a green that it has taken, until that's retyped or there's a setback. Only `set_green`
-  // and `run_model` keep this up, and they do so without looking at `dials`.
+  // For proofs: the greens and cycle that the model is bound to hold. All that's assumed of a model
+  // is that it keeps a value that it has taken, until that's retyped, there's a setback, or a cycle
+  // is typed that the study says alters the greens. Only `set_green`, `set_cycle` and `run_model`
+  // keep these up, and they do so without looking at `dials`.
   held: ProofOnly<List<Seconds?>>,
+  held_cycle: ProofOnly<Seconds?>,
 }
   claim @held.size == @dials.greens.size
   // The driver's record is right whenever it's relied on.
   claim @dials.is_in_doubt or holds_greens(@held, @dials.greens)
+  claim @dials.cycle is none or @dials.cycle == @held_cycle
   claim @dials.is_in_doubt or @dials.greens.sum() + @study.start.gaps.sum() <= @study.start.cycle
 
 spec fn holds_greens(held: [Seconds?], greens: [Seconds]) -> Bool {
@@ -51,6 +54,7 @@ pub fn Session.open(study: Study, launch: Launch) -> Session {
     pty,
     dials: Dials(study.start),
     held: proof_only(nothing_held(study.start.greens.size)),
+    held_cycle: proof_only(none),
   }
 
   session.play_opening() catch setback {
@@ -86,11 +90,19 @@ pub fn Session.try_plan(edit self, plan: Plan) -> Outcome {
   claim if result is :scored(score) { Session.run_model returned score }
   claim every Session.run_model returned score { result == :scored(score) }
 
-  // Once a plan has been accepted, the next trial only types the greens that differ from it.
+  // Once a plan has been accepted, the next trial only types the greens that differ from it,
+  // unless it types a cycle that alters them.
   claim if result is :scored(_) { not @dials.is_in_doubt and @dials.greens == plan.greens }
   claim before Session.set_green(_, phase, green) {
-    old @dials.is_in_doubt or (old @dials.greens).get(phase) != green
+    old @dials.is_in_doubt
+      or (old @dials.greens).get(phase) != green
+      or (old @study.dialogue.cycle_alters_greens and Session.set_cycle returned _)
   }
+
+  // Nor does it type the cycle, unless that differs.
+  claim if result is :scored(_) and @study.dialogue.types_cycle() { @dials.cycle == plan.cycle }
+  claim before Session.set_cycle(_, cycle) { cycle == plan.cycle and old @dials.cycle != cycle }
+  claim Session.set_cycle.calls.size <= 1
 
   score = @run_plan(plan) catch setback {
     @is_ready = setback is :refused(_, true)
@@ -107,14 +119,33 @@ fn Session.run_plan(edit self, plan: Plan) -> Score {
   proved require is_same_junction(plan, @study.start)
   claim if succeeds { not @dials.is_in_doubt and @dials.greens == plan.greens }
 
-  // If the model's greens are in doubt, only a minimum is sure not to raise its total.
-  if @study.dialogue.checks_total and @dials.is_in_doubt { @change_greens(plan.minimums) }
+  @settle_doubt()
+  if @study.dialogue.types_cycle() and @dials.cycle != plan.cycle {
+    @change_cycle(plan.cycle)
+    @settle_doubt()
+  }
+
   @change_greens(plan.greens)
 
+  cycle = @dials.cycle
   @dials.note_asking()
   score = @run_model(plan)
+  @dials.note_cycle(cycle)
   @dials.note_accepted()
   score
+}
+
+// If the model's greens are in doubt, only a minimum is sure not to raise its total.
+fn Session.settle_doubt(edit self) {
+  if @study.dialogue.checks_total and @dials.is_in_doubt { @change_greens(@study.start.minimums) }
+}
+
+fn Session.change_cycle(edit self, cycle: Seconds) {
+  keeps_known_greens = not @dials.is_in_doubt and not @study.dialogue.cycle_alters_greens
+  @dials.note_asking()
+  @set_cycle(cycle)
+  @dials.note_cycle(cycle)
+  if keeps_known_greens { @dials.note_accepted() }
 }
 
 fn Session.change_greens(edit self, greens: [Seconds]) {
@@ -129,6 +160,7 @@ fn Session.change_greens(edit self, greens: [Seconds]) {
   claim if succeeds { not @dials.is_in_doubt and @dials.greens == greens }
 
   phases = @dials.to_retype(greens)
+  cycle = @dials.cycle
   @dials.note_asking()
   for done, phase in phases {
     // A phase is either still to be typed, or both the model and the record have its green.
@@ -151,15 +183,16 @@ fn Session.change_greens(edit self, greens: [Seconds]) {
     @dials.note_typed(phase, greens[phase])
   }
 
+  @dials.note_cycle(cycle)
   @dials.note_accepted()
 }
 
 fn Session.set_green(edit self, phase: Size, green: Seconds) {
-  proved require @dials.is_in_doubt and phase < @held.size
+  proved require @dials.is_in_doubt and @dials.cycle is none and phase < @held.size
   proved require @study.start.minimums.get(phase) is some(minimum) and green >= minimum
   proved require @study.start.maximums.get(phase) is some(maximum) and green <= maximum
   proved require if @study.dialogue.checks_total { keeps_total(@held, phase, green, @study.start) }
-  claim @dials == old @dials
+  claim @dials == old @dials and if succeeds { @held_cycle == old @held_cycle }
   claim before Session.play(_, steps) { steps == (old @study).steps_to_set(phase, green) }
   claim if succeeds { Session.play returned _ }
   claim if succeeds {
@@ -169,16 +202,36 @@ fn Session.set_green(edit self, phase: Size, green: Seconds) {
   }
 
   spec before = @held
+  spec cycle = @held_cycle
   @held = proof_only(nothing_held(@held.size))
+  @held_cycle = proof_only(none)
   _ = @play(@study.steps_to_set(phase, green))
   @held = proof_only(before[..phase] + [some(green)] + before[phase + 1..])
+  @held_cycle = proof_only(cycle)
+}
+
+fn Session.set_cycle(edit self, cycle: Seconds) {
+  proved require @dials.is_in_doubt and @dials.cycle is none
+  claim @dials == old @dials
+  claim before Session.play(_, steps) { steps == (old @study.dialogue).steps_to_set_cycle(cycle) }
+  claim if succeeds { Session.play returned _ and @held_cycle == cycle }
+  claim if succeeds and not @study.dialogue.cycle_alters_greens { @held == old @held }
+
+  spec before = @held
+  @held = proof_only(nothing_held(@held.size))
+  @held_cycle = proof_only(none)
+  _ = @play(@study.dialogue.steps_to_set_cycle(cycle))
+  if not @study.dialogue.cycle_alters_greens { @held = proof_only(before) }
+  @held_cycle = proof_only(some(cycle))
 }
 
 fn Session.run_model(edit self, plan: Plan) -> Score {
-  // The model is never run unless it holds exactly this plan's greens.
+  // The model is never run unless it holds exactly this plan's greens and cycle.
   proved require holds_greens(@held, plan.greens)
-  proved require @dials.is_in_doubt
-  claim @dials == old @dials and if succeeds { @held == old @held }
+  proved require if @study.dialogue.types_cycle() { @held_cycle == plan.cycle }
+  proved require @dials.is_in_doubt and @dials.cycle is none
+  claim @dials == old @dials
+    and if succeeds { @held == old @held and @held_cycle == old @held_cycle }
   claim before Session.play(_, steps) {
     steps == old @study.dialogue.run and Session.play never called
   }
@@ -188,13 +241,16 @@ fn Session.run_model(edit self, plan: Plan) -> Score {
   }
 
   spec before = @held
+  spec cycle = @held_cycle
   @held = proof_only(nothing_held(@held.size))
+  @held_cycle = proof_only(none)
   report = @play(@study.dialogue.run)
   score = read_report(report, @study, plan) catch figures.FigureError(e) {
     fail Setback.broke_down(e.text())
   }
 
   @held = proof_only(before)
+  @held_cycle = proof_only(cycle)
   score
 }
 

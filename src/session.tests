@@ -209,3 +209,47 @@ test "without a refusal, such a question means nothing" {
     `the model ran out of time before the prompt "SECONDS?", and last printed "AGAIN?"`
   )
 }
+
+// The fields are added to the dialogue, and each ends with a comma.
+fn cycle_study(fields: Str = "", steps: Str = `[{"type": "CYCLE {seconds}"}]`) -> Text {
+  study_json.replace(`"refusals"`, "\"set_cycle\": {steps}, {fields} \"refusals\"")
+}
+
+const checks = `"checks_total": true,`
+const alters = `"cycle_alters_greens": true,`
+
+test "the cycle is typed in a new session and after a refusal, but not after an accepted plan" {
+  whole_plan = ["OK> "] + setting(3) + [report]
+  var session = opened(whole_plan + setting(2) + ["*** NO\r\nOK> "] + whole_plan, cycle_study())
+  expect session.try_plan(plan_of([20, 15, 10])) == scored
+  expect session.try_plan(plan_of([24, 11, 10])) == :refused("*** NO")
+  expect session.try_plan(plan_of([22, 13, 10])) == scored
+  expect typed()
+    == "HIGHST,CYCLE 60,SET 1,20,SET 2,15,SET 3,10,RUN,"
+      + "SET 2,11,SET 1,24,RUN,"
+      + "CYCLE 60,SET 1,22,SET 2,13,SET 3,10,RUN,"
+}
+
+test "a refusal of the cycle refuses that plan alone" {
+  var session = opened(["*** NO\r\nOK> ", "OK> "] + setting(3) + [report], cycle_study())
+  expect session.try_plan(plan_of([20, 15, 10])) == :refused("*** NO")
+  expect session.try_plan(plan_of([19, 16, 10])) == scored
+  expect typed() == "HIGHST,CYCLE 60,CYCLE 60,SET 1,19,SET 2,16,SET 3,10,RUN,"
+}
+
+test "a model that may still be asking for a cycle isn't left ready" {
+  question = each("CYCLE?", "OK>")
+  steps = `[{"type": "CYCLE", "until": "Q"}, {"type": "{seconds}"}]`.replace("Q", question)
+  var session = opened(["{question} ", "*** NO\r\n{question} ", ""], cycle_study(steps: steps))
+  started = Clock.monotonic()
+  expect session.try_plan(plan_of([20, 15, 10])) == :refused("*** NO")
+  expect Clock.monotonic() - started < 1s and not session.is_ready
+}
+
+test "with checks_total, the minimums come before the cycle, and after it if it alters them" {
+  var session = opened(setting(3) + ["OK> "] + setting(6) + [report], cycle_study(checks + alters))
+  expect session.try_plan(plan_of([20, 15, 10])) == scored
+  expect typed()
+    == "HIGHST,SET 3,6,SET 2,7,SET 1,7,CYCLE 60,"
+      + "SET 1,7,SET 2,7,SET 3,6,SET 1,20,SET 2,15,SET 3,10,RUN,"
+}

@@ -19,6 +19,11 @@ type GreenSteps = List<Step>
       and it.any(step => step.line.contains(`{seconds}`)),
     "has to type both \{phase} and \{seconds}"
 
+// With no steps, the model adds up its own cycle.
+type CycleSteps = List<Step>
+  where it.is_empty() or it.any(step => step.line.contains(`{seconds}`)),
+    "has to type \{seconds}, or be []"
+
 // A line to type, and the prompt that ends its reply, if that isn't the usual one.
 pub data Step { line: Line, until: Phrase? }
 
@@ -28,6 +33,8 @@ pub data Dialogue {
   exact_prompts: Bool = false,  // A prompt only counts if it has a line to itself.
   opening: List<Step> = [],
   set_green: GreenSteps,
+  set_cycle: CycleSteps?,
+  cycle_alters_greens: Bool = false,
   run: Steps,
   quit: List<Step> = [],
   refusals: List<Phrase>,
@@ -35,7 +42,7 @@ pub data Dialogue {
   vehicle_delay: Patterns,
   pedestrian_wait: Patterns,
   green_used: Pattern?,
-  checks_total: Bool = false,  // The model refuses a green that takes its total over the cycle.
+  checks_total: Bool = false,  // The model refuses a value that leaves its total over the cycle.
 }
 
 data PhaseEntry {
@@ -115,8 +122,22 @@ pub fn Dialogue.is_at(self, shown: [u8], prompt: Str) -> Bool {
 
 // Returns whether a question partway through a trial's steps can look just like the usual prompt.
 pub fn Dialogue.has_ambiguous_prompt(self) -> Bool {
-  questions = @set_green[..@set_green.size - 1] + @run[..@run.size - 1]
+  var questions = @set_green[..@set_green.size - 1] + @run[..@run.size - 1]
+  if @set_cycle is some(steps) and not steps.is_empty() {
+    questions.extend(steps[..steps.size - 1])
+  }
+
   questions.any(step => @is_at(@prompt, step.until else @prompt))
+}
+
+pub fn Dialogue.types_cycle(self) -> Bool { @set_cycle is some(steps) and not steps.is_empty() }
+
+pub fn Dialogue.steps_to_set_cycle(self, cycle: Seconds) -> List<Step> {
+  steps = @set_cycle else return []
+  steps.map(step => Step {
+    line: with_seconds(step.line, cycle),
+    until: step.until.map(question => with_seconds(question, cycle)),
+  })
 }
 
 // Returns the steps that set one phase's green.
@@ -129,7 +150,11 @@ pub fn Study.steps_to_set(self, phase: Size, green: Seconds) -> List<Step> {
 }
 
 fn filled_in(template: Str, id: Str, green: Seconds) -> Text {
-  template.replace(`{seconds}`, "{green}").replace(`{phase}`, id)
+  with_seconds(template, green).replace(`{phase}`, id)
+}
+
+fn with_seconds(template: Str, seconds: Seconds) -> Text {
+  template.replace(`{seconds}`, "{seconds}")
 }
 
 // Returns the pattern of the green that a report says it used for this phase, if reports say that.

@@ -39,6 +39,15 @@ test "a question is filled in just as a typed line is" (parts: [u8; 4], green: S
   expect filled.until == filled.line and not filled.line.contains("\{")
 }
 
+test "the steps that set the cycle have to type it, and their questions may repeat it" {
+  field = `"set_cycle": [{"type": "C {seconds}", "until": "{seconds} S?"}, {"type": "Y"}], "run"`
+  expect Study.parse(study_json.replace(`"run"`, field)).dialogue.steps_to_set_cycle(64)
+    == [Step { line: "C 64", until: "64 S?" }, Step { line: "Y", until: none }]
+
+  reason = reason_after(`"run"`, field.replace(`C {seconds}`, "C"))
+  expect reason.contains("set_cycle") and reason.contains(`has to type {seconds}`)
+}
+
 test "the usual prompt is ambiguous if it can appear before a command's last step" {
   (from, to, is_ambiguous) = each(
     ("OK>", "?", false),
@@ -47,6 +56,9 @@ test "the usual prompt is ambiguous if it can appear before a command's last ste
     (`{"type": "RUN"}`, `{"type": "RUN"}, {"type": "Y"}`, true),
     (`{"type": "RUN"}`, `{"type": "RUN", "until": "OK>"}`, false),
     (`{"type": "HIGHST"}`, `{"type": "HIGHST"}, {"type": "METRIC"}`, false),
+    (`"run"`, `"set_cycle": [{"type": "CYCLE"}, {"type": "{seconds}"}], "run"`, true),
+    (`"run"`, `"set_cycle": [{"type": "CYCLE {seconds}"}], "run"`, false),
+    (`"run"`, `"set_cycle": [], "run"`, false),
   )
 
   expect Study.parse(study_json.replace(from, to)).dialogue.has_ambiguous_prompt() == is_ambiguous
