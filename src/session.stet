@@ -255,6 +255,14 @@ fn Session.run_model(edit self, plan: Plan) -> Score {
 }
 
 fn read_report(report: Str, study: Study, plan: Plan) -> Score {
+  if study.dialogue.cycle_used is some(pattern) {
+    used = figures.total(report, [pattern])
+    if used != Figure(plan.cycle) {
+      seconds = used.text().without_trailing_zeros()
+      fail Setback.broke_down("the model used a cycle of {seconds} s, and not {plan.cycle} s")
+    }
+  }
+
   for phase, green in plan.greens {
     used = figures.total(report, [study.green_used(phase) else break])
     if used != Figure(green) {

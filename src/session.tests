@@ -134,6 +134,19 @@ test "each phase's green is checked by its id, whether the model used more or le
   expect session.try_plan(plan_of([20, 15, 10])) == outcome
 }
 
+test "figures for another cycle aren't accepted, even if the study doesn't type one" {
+  source = study_json.replace(`"refusals"`, `"cycle_used": "CYCLE #", "refusals"`)
+  (used, outcome): (Str, Outcome) = each(
+    ("CYCLE 60.0", scored),
+    ("CYCLE 61", :unanswered("the model used a cycle of 61 s, and not 60 s")),
+    ("CYCLE 59.5", :unanswered("the model used a cycle of 59.5 s, and not 60 s")),
+    ("", :unanswered(`the reply has no figure that matches "CYCLE #"`)),
+  )
+
+  var session = opened(setting(3) + ["{used} {report}"], source)
+  expect session.try_plan(plan_of([20, 15, 10])) == outcome
+}
+
 test "a report may be spread over the replies to several steps" {
   source = study_json.replace(`{"type": "RUN"}`, `{"type": "RUN", "until": "MORE?"}, {"type": "Y"}`)
   var session = opened(setting(3) + ["DELAY 12.5\r\nMORE? ", "WAIT 30\r\nOK> "], source)

@@ -42,6 +42,7 @@ pub data Dialogue {
   vehicle_delay: Patterns,
   pedestrian_wait: Patterns,
   green_used: Pattern?,
+  cycle_used: Pattern?,
   checks_total: Bool = false,  // The model refuses a value that leaves its total over the cycle.
 }
 
