@@ -6,18 +6,19 @@ import system
 import ./confirm
 import ./explore { explore }
 import ./history { Budget, Trial, bears_out, beats }
-import ./plan { Plan, is_same_junction }
+import ./plan { Plan, is_allowed, is_same_junction }
 import ./pty { Launch }
 import ./report
 import ./session { Session }
 import ./study { Study }
 
-// For claims: the plan's greens fill the cycle of the study that was read, along with that study's
-// gaps, and keep its minimums and maximums.
+// For claims: the study that was read allows the plan's cycle. The plan's greens fill it, along
+// with that study's gaps, and keep its minimums and maximums.
 spec fn suits_study(plan: Plan) -> Bool {
   any Study.parse returned study {
     is_same_junction(plan, study.start)
-      and plan.greens.sum() + study.start.gaps.sum() == study.start.cycle
+      and is_allowed(plan.cycle, study.start.cycles)
+      and plan.greens.sum() + study.start.gaps.sum() == plan.cycle
       and plan.greens.size == study.start.minimums.size
       and every phase, minimum in study.start.minimums { plan.greens[phase] >= minimum }
       and plan.greens.size == study.start.maximums.size
@@ -123,6 +124,20 @@ fn show_progress(options: Options, number: Int, trial: Trial) {
   if not options.quiet { io.print_error(report.trial_line(number, trial)) }
 }
 
+fn warn_of_unchecked(study: Study) {
+  if study.dialogue.green_used is none {
+    io.print_error(
+      "dials: the study has no green_used, so the greens that the model used weren't checked"
+    )
+  }
+
+  if study.start.cycles.is_range() and study.dialogue.cycle_used is none {
+    io.print_error(
+      "dials: the study has no cycle_used, so the cycle that the model used wasn't checked"
+    )
+  }
+}
+
 fn main() -> u8 {
   claim after exec.start returned :started(_) { exec.stop returned _ }
 
@@ -159,11 +174,7 @@ fn main() -> u8 {
     (number, trial) => show_progress(options, number, trial),
   )
   verdict = confirm.verdict(history, confirmations)
-  if study.dialogue.green_used is none and not verdict.recommended.is_empty() {
-    io.print_error(
-      "dials: the study has no green_used, so the greens that the model used weren't checked"
-    )
-  }
+  if not verdict.recommended.is_empty() { warn_of_unchecked(study) }
 
   io.write_stdout(report.results(study, exploration, verdict)) catch e {
     return complain(exit_output_lost, "the results couldn't be written: {e}")

@@ -1,7 +1,7 @@
 // These tests run the real main on a simulated machine, against the model in fake_model.tests.
 import server/scenarios { CommandResult, run_command, write_file }
 import ./fake_model { FakeLab, Heading, Lab, Objection, Prompts, Run, figures_for, run_model }
-import ./samples { study_json }
+import ./samples { range_json, study_json }
 
 with Lab = FakeLab {}
 
@@ -18,6 +18,9 @@ fn with_model(scene: fn()) {
 // The sample study has no green_used.
 const unchecked =
   "dials: the study has no green_used, so the greens that the model used weren't checked\n"
+
+const unchecked_cycle =
+  "dials: the study has no cycle_used, so the cycle that the model used wasn't checked\n"
 
 fn label(greens: [Int]) -> Text { greens.map(green => "{green}").join("/") }
 
@@ -358,6 +361,14 @@ test "a model that remembers earlier runs has its plans withheld" with scenarios
       """
     expect run_command("-q -b 10 -s study model")
       == CommandResult { exit_code: 1, stdout, stderr: unchecked }
+  })
+}
+
+test "with a range, a recommendation without cycle_used comes with a second warning"
+    with scenarios {
+  with_model(() => {
+    write_file("study", range_json)
+    expect run_command("-q -b 2 -s study model").stderr == unchecked + unchecked_cycle
   })
 }
 

@@ -5,6 +5,17 @@ pub const max_seconds = 86_400
 
 pub type Seconds = Int where 0 <= it <= max_seconds
 
+pub type CycleStep = Seconds where it >= 1, "has to be at least 1"
+
+// The cycles that a study allows. There may be some that no allowed greens fill.
+pub data Cycles { start: Seconds, shortest: Seconds, longest: Seconds, step: CycleStep }
+
+pub fn Cycles.is_range(self) -> Bool { @shortest != @longest }
+
+pub spec fn is_allowed(cycle: Int, cycles: Cycles) -> Bool {
+  cycles.shortest <= cycle <= cycles.longest and (cycle - cycles.start).floor_mod(cycles.step) == 0
+}
+
 // The four lists have an item for each phase. A gap is the safety time that follows a green.
 pub type Plan {
   pub readonly cycle: Seconds,
@@ -12,16 +23,18 @@ pub type Plan {
   pub readonly minimums: List<Seconds>,
   pub readonly maximums: List<Seconds>,
   pub readonly gaps: List<Seconds>,
+  pub readonly cycles: Cycles,
 }
+  claim is_allowed(@cycle, @cycles)
   claim @minimums.size == @greens.size and @gaps.size == @greens.size
   claim @maximums.size == @greens.size
   claim @greens.sum() + @gaps.sum() == @cycle
   claim every phase in 0..@greens.size { @greens[phase] >= @minimums[phase] }
   claim every phase in 0..@greens.size { @greens[phase] <= @maximums[phase] }
 
-// For claims: the plans differ in nothing but their greens.
+// For claims: the plans differ in nothing but their cycle and greens.
 pub spec fn is_same_junction(plan: Plan, other: Plan) -> Bool {
-  plan.cycle == other.cycle
+  plan.cycles == other.cycles
     and plan.minimums == other.minimums
     and plan.maximums == other.maximums
     and plan.gaps == other.gaps
@@ -31,9 +44,12 @@ pub type PlanError =
   | below_minimum(phase: Size)
   | above_maximum(phase: Size)
   | wrong_total(total: Int)
+  | cycle_too_short
+  | cycle_too_long
 
+// Makes a plan for the starting cycle.
 pub fn Plan.new(
-  cycle: Seconds,
+  cycles: Cycles,
   greens: [Seconds],
   minimums: [Seconds],
   maximums: [Seconds],
@@ -41,16 +57,21 @@ pub fn Plan.new(
 ) -> Plan {
   require minimums.size == greens.size and maximums.size == greens.size and gaps.size == greens.size
   claim succeeds
-    == (greens.sum() + gaps.sum() == cycle
+    == (greens.sum() + gaps.sum() == cycles.start
+      and cycles.shortest <= cycles.start <= cycles.longest
       and every phase in 0..greens.size { minimums[phase] <= greens[phase] <= maximums[phase] })
   claim if succeeds {
-    result.cycle == cycle
+    result.cycle == cycles.start
+      and result.cycles == cycles
       and result.greens == greens
       and result.minimums == minimums
       and result.maximums == maximums
       and result.gaps == gaps
   }
 
+  cycle = cycles.start
+  if cycle < cycles.shortest { fail PlanError.cycle_too_short }
+  if cycle > cycles.longest { fail PlanError.cycle_too_long }
   for phase, green in greens {
     if green > maximums[phase] { fail PlanError.above_maximum(phase) }
     if green < minimums[phase] { fail PlanError.below_minimum(phase) }
@@ -58,7 +79,7 @@ pub fn Plan.new(
 
   total = greens.sum(green => Int(green)) + gaps.sum(gap => Int(gap))
   if total != cycle { fail PlanError.wrong_total(total) }
-  Plan { cycle, greens, minimums, maximums, gaps }
+  Plan { cycle, greens, minimums, maximums, gaps, cycles }
 }
 
 pub fn Plan.phase_count(self) -> Size { @greens.size }
@@ -86,5 +107,8 @@ pub fn Plan.shifted(self, from: Size, to: Size, step: Size) -> Plan {
   Plan { ..self, greens }
 }
 
-// Returns the greens as in "30/12/18".
-pub fn Plan.label(self) -> Text { @greens.map(green => "{green}").join("/") }
+// Returns the greens as in "30/12/18", or with a range of cycles, "30/12/18 (cycle 75)".
+pub fn Plan.label(self) -> Text {
+  greens = @greens.map(green => "{green}").join("/")
+  if @cycles.is_range() { "{greens} (cycle {@cycle})" } else { greens }
+}

@@ -1,4 +1,4 @@
-import ./samples { fixed_plan }
+import ./samples { fixed_plan, only_cycle }
 
 fn three_phases() -> Plan { fixed_plan(75, [30, 12, 18], [10, 7, 18], [5, 4, 6]) }
 
@@ -19,7 +19,7 @@ test "a shift stops at the minimum of the phase that gives" {
 }
 
 test "a shift stops at the maximum of the phase that takes" {
-  plan = Plan(75, [30, 12, 18], [10, 7, 18], [30, 15, 40], [5, 4, 6])
+  plan = Plan(only_cycle(75), [30, 12, 18], [10, 7, 18], [30, 15, 40], [5, 4, 6])
   expect plan.shifted(0, 1, 2).greens == [28, 14, 18]
   expect plan.shifted(0, 1, 8).greens == [27, 15, 18]
   expect plan.shifted(1, 0, 8) == plan

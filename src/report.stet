@@ -39,12 +39,15 @@ fn summary(exploration: Exploration) -> Text {
 
 fn table_of(study: Study, tradeoffs: [Tradeoff]) -> Text {
   places = max_places(tradeoffs)
-  heading = study.phases.map(phase => phase.name) + ["Vehicle delay", "Pedestrian wait"]
+  has_range = study.start.cycles.is_range()
+  var heading = study.phases.map(phase => phase.name) + ["Vehicle delay", "Pedestrian wait"]
+  if has_range { heading.insert(0, "Cycle") }
   var rows: List<List<Text>> = [heading]
   for tradeoff in tradeoffs {
     figures = [tradeoff.score.vehicle_delay, tradeoff.score.pedestrian_wait]
-    greens = tradeoff.plan.greens.map(green => "{green}")
-    rows.push(greens + figures.map(figure => with_places(figure, places)))
+    var times = tradeoff.plan.greens.map(green => "{green}")
+    if has_range { times.insert(0, "{tradeoff.plan.cycle}") }
+    rows.push(times + figures.map(figure => with_places(figure, places)))
   }
 
   unicode.format_table(rows, List.filled(heading.size, unicode.Align.right))

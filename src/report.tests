@@ -1,4 +1,4 @@
-import ./samples { fixed_plan, study_json }
+import ./samples { fixed_plan, range_json, study_json }
 
 expect with_places(12.5, 2) == "12.50"
 expect with_places(120, 0) == "120"
@@ -32,4 +32,16 @@ test "a plan that's withheld names the one whose confirmation beat it" {
   doubt = confirm.Doubt.beaten_by(Trial { plan: other.plan, outcome: :scored(other.score) })
   expect withheld_line(Withheld { tradeoff: tradeoff(20, 10, 40), doubt })
     == "20/15/10 gave delay 10 and wait 40, but in a fresh session 21/14/10 gave delay 9 and wait 30"
+}
+
+test "with a range, each plan is shown with its cycle" {
+  study = Study.parse(range_json)
+  score = Score { vehicle_delay: 9, pedestrian_wait: 30 }
+  expect table_of(study, [Tradeoff { plan: study.start, score }]).lines() == [
+    "Cycle  Main  Side  Walk  Vehicle delay  Pedestrian wait",
+    "   60    20    15    10              9               30",
+  ]
+
+  expect trial_line(1, Trial { plan: study.start, outcome: :scored(score) })
+    == "trial 1: 20/15/10 (cycle 60) gave delay 9 and wait 30"
 }

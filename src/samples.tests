@@ -1,9 +1,13 @@
 // Plans and a study that several modules' tests share.
-import ./plan { Plan, Seconds, max_seconds }
+import ./plan { Cycles, Plan, Seconds, max_seconds }
+
+pub fn only_cycle(cycle: Seconds) -> Cycles {
+  Cycles { start: cycle, shortest: cycle, longest: cycle, step: 1 }
+}
 
 // Returns a plan for a junction that has one cycle and no maximum greens.
 pub fn fixed_plan(cycle: Seconds, greens: [Seconds], minimums: [Seconds], gaps: [Seconds]) -> Plan {
-  Plan(cycle, greens, minimums, List.filled(greens.size, Seconds(max_seconds)), gaps)
+  Plan(only_cycle(cycle), greens, minimums, List.filled(greens.size, Seconds(max_seconds)), gaps)
 }
 
 pub const study_json = `
@@ -27,3 +31,8 @@ pub const study_json = `
     }
   }
   `
+
+// The same, for a model that adds up its own cycle.
+pub const range_json = study_json
+  .replace(`"phases"`, `"min_cycle": 40, "max_cycle": 80, "phases"`)
+  .replace(`"run"`, `"set_cycle": [], "run"`)

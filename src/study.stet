@@ -1,7 +1,7 @@
 // The study file, which describes a junction and how to talk to its model.
 import json { Json }
 import ./figures { Pattern }
-import ./plan { Plan, Seconds, max_seconds }
+import ./plan { CycleStep, Cycles, Plan, Seconds, max_seconds }
 
 // A terminal would act on a control character, and a newline would make one line into two.
 pub type Line = Text
@@ -55,7 +55,14 @@ data PhaseEntry {
   gap: Seconds,
 }
 
-data StudyFile { cycle: Seconds, phases: List<PhaseEntry>, dialogue: Dialogue }
+data StudyFile {
+  cycle: Seconds,
+  min_cycle: Seconds?,
+  max_cycle: Seconds?,
+  cycle_step: CycleStep = 1,
+  phases: List<PhaseEntry>,
+  dialogue: Dialogue,
+}
 
 Step is Json { line as "type" }
 StudyFile is Json
@@ -71,6 +78,10 @@ pub fn Study.parse(source: [u8]) -> Study {
     any json.decode_strict<StudyFile> returned file { has_timings_of(result.start, file) }
   }
 
+  claim if succeeds and result.dialogue.set_cycle is none {
+    result.start.cycles.shortest == result.start.cycles.longest
+  }
+
   file = json.decode_strict<StudyFile>(source) catch e { fail InvalidStudy { reason: "{e}" } }
   if file.phases.is_empty() { fail InvalidStudy { reason: "there are no phases" } }
 
@@ -84,11 +95,22 @@ pub fn Study.parse(source: [u8]) -> Study {
     phases.push(Phase { name: entry.name, id })
   }
 
-  Study { phases, start: starting_plan(file), dialogue: file.dialogue }
+  start = starting_plan(file)
+  if start.cycles.is_range() and file.dialogue.set_cycle is none {
+    fail InvalidStudy {
+      reason: "a range of cycles needs set_cycle, which is [] if the model adds up its own cycle",
+    }
+  }
+
+  Study { phases, start, dialogue: file.dialogue }
 }
 
 spec fn has_timings_of(plan: Plan, file: StudyFile) -> Bool {
   plan.cycle == file.cycle
+    and plan.cycles.start == file.cycle
+    and plan.cycles.shortest == (file.min_cycle else file.cycle)
+    and plan.cycles.longest == (file.max_cycle else file.cycle)
+    and plan.cycles.step == file.cycle_step
     and plan.greens.size == file.phases.size
     and every index, phase in file.phases {
       plan.greens.get(index) == phase.green
@@ -103,13 +125,22 @@ fn starting_plan(file: StudyFile) -> Plan {
   minimums = file.phases.map(phase => phase.min_green)
   maximums: List<Seconds> = file.phases.map(phase => phase.max_green else max_seconds)
   gaps = file.phases.map(phase => phase.gap)
-  Plan(file.cycle, greens, minimums, maximums, gaps) catch e {
+  cycles = Cycles {
+    start: file.cycle,
+    shortest: file.min_cycle else file.cycle,
+    longest: file.max_cycle else file.cycle,
+    step: file.cycle_step,
+  }
+
+  Plan(cycles, greens, minimums, maximums, gaps) catch e {
     fail InvalidStudy {
       reason: match e {
         :below_minimum(phase) => "the green of {file.phases[phase].name} is below its minimum"
         :above_maximum(phase) => "the green of {file.phases[phase].name} is above its max_green"
         :wrong_total(total) =>
           "the greens and gaps add up to {total} s, but the cycle is {file.cycle} s"
+        :cycle_too_short => "the cycle is {file.cycle} s, but min_cycle is {cycles.shortest} s"
+        :cycle_too_long => "the cycle is {file.cycle} s, but max_cycle is {cycles.longest} s"
       },
     }
   }

@@ -1,9 +1,9 @@
-import ./samples { fixed_plan, study_json }
+import ./samples { fixed_plan, range_json, study_json }
 
 // Returns why the sample study is invalid after this edit.
-fn reason_after(from: Str, to: Str) -> Text {
-  expect study_json.contains(from)
-  _ = Study.parse(study_json.replace(from, to)) catch e { return e.reason }
+fn reason_after(from: Str, to: Str, source: Str = study_json) -> Text {
+  expect source.contains(from)
+  _ = Study.parse(source.replace(from, to)) catch e { return e.reason }
   "it's valid"
 }
 
@@ -103,6 +103,21 @@ test "a phase may have a maximum, which its starting green has to keep" {
   expect study.start.maximums == [86_400, 15, 86_400]
   expect reason_after(`"gap": 4`, "\"max_green\": {each(14, 0)}, \"gap\": 4")
     == "the green of Side is above its max_green"
+}
+
+test "each end of the range defaults to the starting cycle" {
+  (left_out, shortest, longest) = each((`"min_cycle": 40,`, 60, 80), (`"max_cycle": 80,`, 40, 60))
+  expect Study.parse(range_json.replace(left_out, "")).start.cycles
+    == Cycles { start: 60, shortest, longest, step: 1 }
+}
+
+test "a range that can't be searched is refused, by the name of its field" {
+  expect reason_after("40", "61", range_json) == "the cycle is 60 s, but min_cycle is 61 s"
+  expect reason_after("80", "59", range_json) == "the cycle is 60 s, but max_cycle is 59 s"
+  expect reason_after(`"set_cycle": [],`, "", range_json).contains("needs set_cycle")
+  expect reason_after(`"phases"`, "\"cycle_step\": {each(0, -1)}, \"phases\"")
+    .contains("cycle_step")
+  expect reason_after(`"phases"`, `"min_cycle": 60, "max_cycle": 60, "phases"`) == "it's valid"
 }
 
 test "a dialogue that couldn't work is refused" {
