@@ -107,6 +107,63 @@ pub fn Plan.shifted(self, from: Size, to: Size, step: Size) -> Plan {
   Plan { ..self, greens }
 }
 
+pub type Direction = longer | shorter
+
+// Moves to the allowed cycle that's furthest away within `step` seconds, or else to the next one.
+// It stops short if the limits call for that. The bearer is the phase that gives or takes the whole
+// difference. With none, they all share it.
+pub fn Plan.resized(self, direction: Direction, bearer: Size?, step: Size) -> Plan {
+  claim is_same_junction(result, self)
+  claim if bearer is some(only) {
+    every phase in 0..@greens.size { phase == only or result.greens[phase] == @greens[phase] }
+  }
+
+  is_longer = direction is :longer
+  rooms: List<Seconds> = List.filled_by(@greens.size, phase => {
+    if bearer is some(only) and phase != only { return 0 }
+    if is_longer { @headroom(phase) } else { @spare(phase) }
+  })
+
+  cycle_room = if is_longer { @cycles.longest - @cycle } else { @cycle - @cycles.shortest }
+  room = min(cycle_room, rooms.sum(seconds => Int(seconds)))
+  seconds = min(max(step, @cycles.step), room) / @cycles.step * @cycles.step
+
+  var greens = @greens
+  for phase, part in shared_out(seconds, @greens, rooms) {
+    greens[phase] += if is_longer { part } else { -part }
+  }
+
+  Plan { ..self, greens, cycle: if is_longer { @cycle + seconds } else { @cycle - seconds } }
+}
+
+// Divides the seconds in proportion to the greens, which keeps the junction's balance. What a phase
+// has no room for is divided again among the rest.
+fn shared_out(seconds: Seconds, greens: [Seconds], rooms: [Seconds]) -> List<Int> {
+  proved require rooms.size == greens.size and seconds <= rooms.sum()
+  claim result.size == rooms.size and result.sum() == seconds
+  claim every phase, room in rooms { 0 <= result[phase] <= room }
+
+  var parts = List.filled(rooms.size, 0), left = Int(seconds)
+  while left > 0 {
+    weights = List.filled_by(rooms.size, phase => {
+      if parts[phase] < rooms[phase] { max(greens[phase], 1) } else { 0 }
+    })
+
+    var unoffered = left, weight_left = weights.sum()
+    for phase, weight in weights {
+      if weight == 0 { continue }
+      offer = (unoffered * weight + weight_left / 2) / weight_left
+      unoffered -= offer
+      weight_left -= weight
+      part = min(offer, rooms[phase] - parts[phase])
+      parts[phase] += part
+      left -= part
+    }
+  }
+
+  parts
+}
+
 // Returns the greens as in "30/12/18", or with a range of cycles, "30/12/18 (cycle 75)".
 pub fn Plan.label(self) -> Text {
   greens = @greens.map(green => "{green}").join("/")
