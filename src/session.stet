@@ -121,6 +121,13 @@ fn Session.run_plan(edit self, plan: Plan) -> Score {
 
   @settle_doubt()
   if @study.dialogue.types_cycle() and @dials.cycle != plan.cycle {
+    // A model might refuse a cycle that its greens don't fit. If the cycle alters them, making them
+    // fit means typing them twice, so that's only done for a model that's known to check.
+    is_too_full = @dials.greens.sum(green => Int(green)) > plan.greens.sum(green => Int(green))
+    if is_too_full and (@study.dialogue.checks_total or not @study.dialogue.cycle_alters_greens) {
+      @change_greens(plan.greens)
+    }
+
     @change_cycle(plan.cycle)
     @settle_doubt()
   }

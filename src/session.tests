@@ -1,5 +1,6 @@
 import exec { FakeExec, FakeStreams, Script, ScriptStep, Scripts }
-import ./samples { fixed_plan, study_json }
+import ./plan { Direction }
+import ./samples { fixed_plan, range_json, study_json }
 
 with Exec, Scripts = FakeExec.new(), Net = FakeStreams.new()
 
@@ -265,4 +266,37 @@ test "with checks_total, the minimums come before the cycle, and after it if it 
   expect typed()
     == "HIGHST,SET 3,6,SET 2,7,SET 1,7,CYCLE 60,"
       + "SET 1,7,SET 2,7,SET 3,6,SET 1,20,SET 2,15,SET 3,10,RUN,"
+}
+
+// Returns what's typed after the starting plan is accepted, for one whose Side differs by 4 s.
+fn typed_to_resize(direction: Direction, source: Str) -> Text {
+  one_line_each = source.replace(`", "until": "SECONDS?"}, {"type": "`, " ")
+  var session = opened(List.filled(30, report), one_line_each)
+  start = Study.parse(source).start
+  expect session.try_plan(start) == scored
+  before = typed()
+  expect session.try_plan(start.resized(direction, 1, 4)) == scored
+  typed().trim_prefix(before)
+}
+
+test "a longer cycle is typed before the greens, and a shorter one once they fit it" {
+  minimums = "SET 3 6,SET 2 7,SET 1 7"
+  (direction, fields, lines): (Direction, Text, Text) = each(
+    (:longer, "", "CYCLE 64,SET 2 19"),
+    (:longer, checks, "CYCLE 64,SET 2 19"),
+    (:longer, alters, "CYCLE 64,SET 1 20,SET 2 19,SET 3 10"),
+    (:longer, checks + alters, "CYCLE 64,{minimums},SET 1 20,SET 2 19,SET 3 10"),
+    (:shorter, "", "SET 2 11,CYCLE 56"),
+    (:shorter, checks, "SET 2 11,CYCLE 56"),
+    (:shorter, alters, "CYCLE 56,SET 2 11,SET 1 20,SET 3 10"),
+    (:shorter, checks + alters, "SET 2 11,CYCLE 56,{minimums},SET 1 20,SET 2 11,SET 3 10"),
+  )
+
+  source = range_json.replace("[],", `[{"type": "CYCLE {seconds}"}],` + fields)
+  expect typed_to_resize(direction, source) == "{lines},RUN,"
+}
+
+test "a model that adds up its own cycle is only given the greens that change" {
+  source = range_json.replace("[],", "[], {each("", checks)} {each("", alters)}")
+  expect typed_to_resize(:longer, source) == "SET 2 19,RUN,"
 }
