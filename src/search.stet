@@ -1,10 +1,10 @@
 // Chooses each trial from the replies so far. A trial is an earlier plan with some seconds moved
-// from one phase to another. The step starts large and is halved down to one second, and each size
-// gets an equal share of the budget that's left.
+// from one phase to another, or added to or taken from its cycle. The step starts large and is
+// halved down to one second, and each size gets an equal share of the budget that's left.
 import ./history { Figure, History, Tradeoff }
-import ./plan { Plan, Seconds, is_same_junction }
+import ./plan { Direction, Plan, Seconds, is_same_junction, max_seconds }
 
-pub data Move { from: Size, to: Size }
+pub type Move = shift(from: Size, to: Size) | resize(direction: Direction, bearer: Size?)
 
 // `plan` is what the move makes of the plan that has the greens `base`.
 pub data Proposal { plan: Plan, base: List<Seconds>, move: Move }
@@ -12,26 +12,59 @@ pub data Proposal { plan: Plan, base: List<Seconds>, move: Move }
 // A success rate is a running average of how often something has led to a plan on the front.
 // It starts at 1, so that whatever hasn't been tried looks promising.
 pub type Search {
+  moves: List<Move>,
   steps: List<Size>,  // largest first
   stage: Size = 0,    // the position of the current step
   stage_trials: Size = 0,
   move_success: Map<Move, F64> = Map(),
   giving_success: List<F64>,
   taking_success: List<F64>,
+  direction_success: Map<Direction, F64> = Map(),
   moves_made_from: Map<List<Seconds>, Int> = Map(),
 }
 
 pub fn Search.new(start: Plan) -> Search {
   rates = List.filled(start.phase_count(), 1.0)
-  Search { steps: step_sizes(start), giving_success: rates, taking_success: rates }
+  Search {
+    moves: all_moves(start),
+    steps: step_sizes(start),
+    giving_success: rates,
+    taking_success: rates,
+  }
 }
 
-// Returns the powers of two, from about one phase's share of the spare green down to 1.
+// Of two moves that promise as much, the earlier is tried first. The cycle matters most.
+fn all_moves(plan: Plan) -> List<Move> {
+  has_range = plan.cycles.is_range()
+  var moves = List<Move>()
+  if has_range { moves += [:resize(:shorter, none), :resize(:longer, none)] }
+  for phase in 0..plan.phase_count() {
+    if has_range { moves += [:resize(:shorter, phase), :resize(:longer, phase)] }
+    for other in 0..plan.phase_count() {
+      if other != phase { moves.push(:shift(phase, other)) }
+    }
+  }
+
+  moves
+}
+
+// Returns the powers of two down to 1, from the largest shift or about half the range of cycles.
+// However wide that is, the first step does no more than double the cycle.
 fn step_sizes(plan: Plan) -> List<Size> {
-  var spare = 0, steps: List<Size> = [1]
-  for phase in 0..plan.phase_count() { spare += plan.spare(phase) }
-  while 0 < steps[0] * 2 * plan.phase_count() <= spare { steps.insert(0, steps[0] * 2) }
+  shortest = plan.resized(:shorter, none, max_seconds).cycle
+  longest = plan.resized(:longer, none, max_seconds).cycle
+  largest = max(largest_shift(plan), min((longest - shortest) / 2, plan.cycle))
+  var steps: List<Size> = [1]
+  while steps[0] * 2 <= largest { steps.insert(0, steps[0] * 2) }
   steps
+}
+
+// Returns a power of two that's about one phase's share of the spare green.
+fn largest_shift(plan: Plan) -> Size {
+  var spare = 0, step: Size = 1
+  for phase in 0..plan.phase_count() { spare += plan.spare(phase) }
+  while 0 < step * 2 * plan.phase_count() <= spare { step *= 2 }
+  step
 }
 
 // Returns none once every move of every size has been tried from every plan on the front.
@@ -58,11 +91,25 @@ pub fn Search.learn(edit self, proposal: Proposal, has_joined: Bool) {
   success = if has_joined { 1.0 } else { 0.0 }
   blend(edit @move_success.get_or_insert(proposal.move, 1.0), success, 0.5)
 
-  // A phase takes part in many moves, so one of them says less about it.
-  blend(edit @giving_success[proposal.move.from], success, 0.25)
-  blend(edit @taking_success[proposal.move.to], success, 0.25)
+  // A phase or a direction takes part in many moves, so one of them says less about it.
+  (giver, taker) = proposal.move.phases()
+  if giver is some(phase) { blend(edit @giving_success[phase], success, 0.25) }
+  if taker is some(phase) { blend(edit @taking_success[phase], success, 0.25) }
+  if proposal.move is :resize(direction, _) {
+    blend(edit @direction_success.get_or_insert(direction, 1.0), success, 0.25)
+  }
+
   @moves_made_from.increment(proposal.base)
   @stage_trials += 1
+}
+
+// Returns the one phase that gives green, and the one that takes it.
+fn Move.phases(self) -> (Size?, Size?) {
+  match self {
+    :shift(from, to) => (from, to)
+    :resize(:shorter, bearer) => (bearer, none)
+    :resize(:longer, bearer) => (none, bearer)
+  }
 }
 
 fn blend(edit average: F64, latest: F64, weight: F64) { average += (latest - average) * weight }
@@ -88,10 +135,15 @@ fn Search.best_move(self, history: History, step: Size) -> Proposal? {
   var best: Proposal? = none, best_promise = -1.0
   for (base, room) in bases(history) {
     base_promise = room / F64(1 + (@moves_made_from.get(base.greens) else 0))
+    shift = min(step, largest_shift(base))
     for (move, move_promise) in moves {
       promise = base_promise * move_promise
       if promise <= best_promise { break }
-      plan = base.shifted(move.from, move.to, step)
+      plan = match move {
+        :shift(from, to) => base.shifted(from, to, shift)
+        :resize(direction, bearer) => base.resized(direction, bearer, step)
+      }
+
       if history.has_tried(plan) { continue }
       best = Proposal { plan, base: base.greens, move }
       best_promise = promise
@@ -103,16 +155,16 @@ fn Search.best_move(self, history: History, step: Size) -> Proposal? {
 
 // Returns every move with its promise, best first.
 fn Search.moves_by_promise(self) -> List<(Move, F64)> {
-  var moves = List<(Move, F64)>()
-  for from, giving in @giving_success {
-    for to, taking in @taking_success {
-      if from == to { continue }
-      move = Move { from, to }
-      moves.push((move, giving * taking * (@move_success.get(move) else 1.0)))
-    }
-  }
+  @moves.map(move => (move, @promise_of(move))).sorted_by(((_, promise)) => -promise)
+}
 
-  moves.sorted_by(((_, promise)) => -promise)
+fn Search.promise_of(self, move: Move) -> F64 {
+  var promise = 1.0
+  (giver, taker) = move.phases()
+  if giver is some(phase) { promise *= @giving_success[phase] }
+  if taker is some(phase) { promise *= @taking_success[phase] }
+  if move is :resize(direction, _) { promise *= @direction_success.get(direction) else 1.0 }
+  promise * (@move_success.get(move) else 1.0)
 }
 
 // Returns the plans to move from, each with the room that there is around it. Until the model has

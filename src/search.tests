@@ -1,4 +1,5 @@
 import ./history { Budget, Outcome, Score, Trial }
+import ./plan { Cycles }
 import ./samples { fixed_plan }
 
 // Cars use phases 0 to 2, and queue without end below 20, 8 and 12 seconds. People cross in
@@ -97,4 +98,90 @@ test "if the model refuses everything, each plan is tried once" {
 test "with no spare green or only one phase, there's nothing to try" {
   start = each(fixed_plan(20, [5, 5], [5, 5], [5, 5]), fixed_plan(20, [15], [5], [5]))
   expect searched(start, 100, _ => :refused("no")).trials.size == 1
+}
+
+fn with_cycles_up_to(longest: Seconds) -> Plan {
+  cycles = Cycles { start: 100, shortest: 0, longest, step: 1 }
+  Plan(cycles, [30, 15, 20, 15], [7, 7, 7, 7], [900, 900, 900, 900], [5, 5, 5, 5])
+}
+
+test "the first step suits the cycles that can be filled, and the starting one" {
+  expect step_sizes(with_cycles_up_to(100)) == [16, 8, 4, 2, 1]
+  expect step_sizes(with_cycles_up_to(120))[0] == 32
+  expect step_sizes(with_cycles_up_to(max_seconds))[0] == 64
+}
+
+fn outcome_of(delay: Int, wait: Int) -> Outcome {
+  :scored(Score { vehicle_delay: Figure.units(delay), pedestrian_wait: Figure.units(wait) })
+}
+
+test "the cycle moves in large steps, and then closes in on the best to the second" {
+  best = each(53, 77, 119)
+  history = searched(with_cycles_up_to(120), 200, greens => {
+    outcome_of((greens.sum() + 20 - best).abs(), 0)
+  })
+
+  expect history.trials[1].plan.cycle == 68
+  expect history.front.map(tradeoff => Int(tradeoff.plan.cycle)) == [best]
+}
+
+type Few = Int where 0 <= it <= 4
+data PhaseLimits { minimum: Few, spare: Few, headroom: Few, gap: Few }
+type SmallPhases = List<PhaseLimits> where 1 <= it.size <= 3
+data SmallJunction { phases: SmallPhases, below: Few, above: Few, step: Few }
+
+fn SmallJunction.start(self) -> Plan {
+  cycle = @phases.sum(phase => phase.minimum + phase.spare + phase.gap)
+  shortest = max(cycle - 3 * @below, 0)
+  Plan(
+    Cycles { start: cycle, shortest, longest: cycle + 3 * @above, step: @step + 1 },
+    @phases.map(phase => phase.minimum + phase.spare),
+    @phases.map(phase => phase.minimum),
+    @phases.map(phase => phase.minimum + phase.spare + phase.headroom),
+    @phases.map(phase => phase.gap),
+  )
+}
+
+// Returns the greens of every plan that the limits allow.
+fn SmallJunction.all_greens(self) -> List<List<Int>> {
+  var choices: List<List<Int>> = [[]]
+  for phase in @phases {
+    choices = choices.flat_map(earlier => {
+      List.filled_by(phase.spare + phase.headroom + 1, extra => earlier + [phase.minimum + extra])
+    })
+  }
+
+  choices.filter(greens => {
+    change = greens.sum() - @phases.sum(phase => phase.minimum + phase.spare)
+    -3 * @below <= change <= 3 * @above and change % (@step + 1) == 0
+  })
+}
+
+test "it only stops once it has tried every small move from every best plan" (
+  junction: SmallJunction,
+  seed: u16,
+) {
+  // The answers follow no pattern that could lead the search to a plan by another way.
+  history = searched(junction.start(), 10_000, greens => {
+    var noise = Int(seed)
+    for green in greens { noise = (noise + green + 1_000).pow(2) % 1_000_003 }
+    if noise % 5 == 0 { :refused("no") } else { outcome_of(noise % 101, noise % 103) }
+  })
+
+  allowed = junction.all_greens()
+  tried = history.trials.map(trial => trial.plan.greens.map(green => Int(green)))
+  expect tried.all(greens => allowed.has(greens))
+  for best in history.front {
+    for greens in allowed {
+      changes = List
+        .filled_by(greens.size, phase => greens[phase] - best.plan.greens[phase])
+        .filter(change => change != 0)
+      if changes.sorted() == [-1, 1] { expect tried.has(greens) }
+      if changes.sum().abs() != junction.step + 1 { continue }
+
+      // The next cycle is reached even if no phase can bear the difference alone.
+      expect tried.any(other => other.sum() == greens.sum())
+      if changes.size == 1 { expect tried.has(greens) }
+    }
+  }
 }

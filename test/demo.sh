@@ -1,5 +1,5 @@
 #!/bin/sh
-# Runs the README's example on a real pseudo-terminal.
+# Runs the README's examples on a real pseudo-terminal.
 set -eu
 demo="$(dirname "$0")/../demo"
 
@@ -17,6 +17,16 @@ awk '$1 ~ /^[0-9]+$/ {
   if (rows++ && ($5 <= delay || $6 >= wait)) bad = 1
   delay = $5; wait = $6
 } END { exit bad || rows < 2 }' out
+
+# With a range, each row keeps the limits and fills its own cycle, and one has both figures low.
+"$PROGRAM" --study "$demo/high_street_cycles.json" "$demo/junction_model.py" > out 2> trials
+grep -q '^The starting plan 38/12/20/8 (cycle 100) gave delay 29.4 and wait 39.94.$' out
+[ "$(grep -c '^trial' trials)" -le 200 ]
+[ "$(grep -c -e _used -e 'ERROR 4' -e 'ERROR 12' -e 'no answer' trials)" = 0 ]
+awk '$1 ~ /^[0-9]+$/ {
+  if ($2 + $3 + $4 + $5 + 22 != $1 || $1 < 50 || $1 > 120) bad = 1
+  if ($6 < 28 && $7 < 30) found = 1
+} END { exit bad || !found }' out
 
 "$PROGRAM" -s "$demo/high_street.json" -b 2 --show-dialogue "$demo/junction_model.py" > out 2> dialogue
 grep -q '^typed | HIGHST$' dialogue

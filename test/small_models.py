@@ -8,9 +8,10 @@ from pathlib import Path
 TWO_PHASES = [("Main", 12, 10), ("Walk", 8, 7)]  # Each has a name, a green, a minimum and perhaps a maximum.
 
 
-def dials(options, model, phases=TWO_PHASES, **dialogue):
+def dials(options, model, phases=TWO_PHASES, limits={}, **dialogue):
     study = {
         "cycle": sum(green + 5 for _, green, *_ in phases),
+        **limits,
         "phases": [dict(zip(["name", "green", "min_green", "max_green"], phase), gap=5) for phase in phases],
         "dialogue": {
             "prompt": "OK>",
@@ -154,18 +155,24 @@ Main  Walk  Vehicle delay  Pedestrian wait
 """)
 assert run.stderr == "dials: the study has no green_used, so the greens that the model used weren't checked\n", run
 
-# Its cycle can't be changed, and the study's maximums leave just two plans.
-FIXED_CYCLE = r"""
-c=30 g1=12 g2=8
+
+def cycle_model(set_cycle, loads="c=30 g1=12 g2=8", set_green='eval "g$a=$b"',
+                before_run='if [ $((g1 + g2 + 10)) != $c ]; then echo "ERROR CYCLE NOT FILLED"; continue; fi'):
+    return f"""
+{loads}
 while printf 'OK> '; read cmd a b; do
   case $cmd in
-    SET) eval "g$a=$b" ;;
-    CYCLE) echo "ERROR UNKNOWN COMMAND" ;;
-    RUN) if [ $((g1 + g2 + 10)) != $c ]; then echo "ERROR CYCLE NOT FILLED"; continue; fi
+    SET) {set_green} ;;
+    CYCLE) {set_cycle} ;;
+    RUN) {before_run}
          echo "CYCLE TIME $c"; echo "DELAY $((70 + c - 4 * g1))"; echo "WAIT $((2 * c - 4 * g2))" ;;
   esac
 done
 """
+
+
+# Its cycle can't be changed, and the study's maximums leave just two plans.
+FIXED_CYCLE = cycle_model('echo "ERROR UNKNOWN COMMAND"')
 expect_results(dials("-b 40", FIXED_CYCLE, [("Main", 12, 10, 12), ("Walk", 8, 7, 9)]), """\
 Tried 2 plans (0 refused, 0 unanswered), and 2 again to confirm.
 The search stopped because it had no untried move left.
@@ -175,4 +182,77 @@ Recommended greens in seconds, each confirmed in a fresh session:
 Main  Walk  Vehicle delay  Pedestrian wait
   12     8             52               28
   11     9             56               24
+""")
+
+
+def around_28(model, min_cycle=27, **dialogue):
+    limits = {"min_cycle": min_cycle, "max_cycle": 29}
+    return dials("-b 40", model, [("Main", 11, 10), ("Walk", 7, 7)], limits, **dialogue)
+
+
+TYPES_CYCLE = {"set_cycle": [{"type": "CYCLE {seconds}"}], "cycle_used": "CYCLE TIME #"}
+ALL_SIX_TRIED = """\
+Tried 6 plans (0 refused, 0 unanswered), and 5 again to confirm.
+The search stopped because it had no untried move left.
+The starting plan 11/7 (cycle 28) gave delay 54 and wait 28.
+
+Recommended greens in seconds, each confirmed in a fresh session:
+Cycle  Main  Walk  Vehicle delay  Pedestrian wait
+   29    12     7             51               30
+   28    11     7             54               28
+   29    11     8             55               26
+   28    10     8             58               24
+   29    10     9             59               22
+"""
+expect_error(around_28(cycle_model("c=$a"), cycle_used="CYCLE TIME #"), 2, "set_cycle")
+
+# It adds up its own cycle, and the shortest cycles in the range can't be filled.
+run = around_28(cycle_model('echo "ERROR UNKNOWN COMMAND"', before_run="c=$((g1 + g2 + 10))"), 20, set_cycle=[])
+expect_results(run, ALL_SIX_TRIED)
+assert run.stderr.endswith("dials: the study has no cycle_used, so the cycle that the model used wasn't checked\n"), run
+
+# The cycle moves by two seconds, and the maximums can't fill the longest.
+phases, limits = [("Main", 12, 10, 14), ("Walk", 8, 7, 8)], {"min_cycle": 27, "max_cycle": 40, "cycle_step": 2}
+run = dials("-b 40", cycle_model("c=$a"), phases, limits, **TYPES_CYCLE)
+expect_results(run, """\
+Tried 5 plans (0 refused, 0 unanswered), and 3 again to confirm.
+The search stopped because it had no untried move left.
+The starting plan 12/8 (cycle 30) gave delay 52 and wait 28.
+
+Recommended greens in seconds, each confirmed in a fresh session:
+Cycle  Main  Walk  Vehicle delay  Pedestrian wait
+   32    14     8             46               32
+   30    12     8             52               28
+   28    10     8             58               24
+""")
+assert "cycle_used" not in run.stderr, run
+
+# It loads a longer cycle and checks its total at each value. A new cycle may alter its last green.
+for alters, then in [(False, ":"), (True, "g2=$((c - 10 - g1))")]:
+    model = cycle_model(
+        f'if [ $((g1 + g2 + 10)) -gt $a ]; then echo "ERROR OVER CYCLE"; else c=$a; {then}; fi',
+        loads="c=40 g1=18 g2=12",
+        set_green=r"""eval "old=\$g$a"
+         if [ $((g1 + g2 - old + b + 10)) -gt $c ]; then echo "ERROR OVER CYCLE"; else eval "g$a=$b"; fi""",
+    )
+    expect_results(around_28(model, checks_total=True, cycle_alters_greens=alters, **TYPES_CYCLE), ALL_SIX_TRIED)
+
+# It refuses a short cycle, and goes back to the plan that it loaded.
+model = cycle_model('if [ $a -lt 28 ]; then echo "ERROR CYCLE TOO SHORT"; c=30 g1=12 g2=8; else c=$a; fi')
+run = around_28(model, **TYPES_CYCLE)
+expect_results(run, ALL_SIX_TRIED.replace("0 refused", "1 refused"))
+assert "10/7 (cycle 27) was refused: ERROR CYCLE TOO SHORT" in run.stderr, run
+
+# It shortens a long cycle without saying so.
+model = cycle_model("c=$a; if [ $c -gt 28 ]; then c=28; fi", before_run=":")
+expect_results(around_28(model, **TYPES_CYCLE), """\
+Tried 6 plans (0 refused, 3 unanswered), and 3 again to confirm.
+The search stopped because it had no untried move left.
+The starting plan 11/7 (cycle 28) gave delay 54 and wait 28.
+
+Recommended greens in seconds, each confirmed in a fresh session:
+Cycle  Main  Walk  Vehicle delay  Pedestrian wait
+   28    11     7             54               28
+   27    10     7             57               26
+   28    10     8             58               24
 """)
