@@ -4,7 +4,7 @@ import io
 import tasks
 
 // What it does with a plan that has under 12 s for the main road or over 20 s for walking, or with
-// a green that's too long.
+// a green or a cycle that's too long.
 pub type Objection =
   | refuses
   | refuses_and_rolls_back  // to the plan before
@@ -31,8 +31,16 @@ pub table Heading | before: Str | after: Str {
   starts_alike    | ""          | " ==\r\n"
 }
 
-// The figures are none if it objected.
-pub data Run { session: Int, greens: List<Int>, retyped: Int, figures: (Int, Int)? }
+// How it treats a cycle, if it has a command for one.
+pub data CycleHabits {
+  lost_time: Int,         // the total of the gaps
+  max_cycle: Int,         // It objects to a longer one.
+  checks_total: Bool,     // It objects to any value that would leave its total over its cycle.
+  resets_to: List<Int>?,  // A new cycle sets these greens, and one phase gets what's left over.
+}
+
+// The cycle is none if it has no command for one, and the figures are none if it objected.
+pub data Run { session: Int, cycle: Int?, greens: List<Int>, retyped: Int, figures: (Int, Int)? }
 
 pub port Lab {
   start_session() -> Int?
@@ -40,6 +48,7 @@ pub port Lab {
   go_on_question() -> Text
   next_heading() -> Heading?
   loaded_greens() -> List<Int>
+  cycle_habits() -> CycleHabits?
   scrambled(greens: List<Int>) -> List<Int>
   allows_green(seconds: Int, total: Int) -> Bool
   objection() -> Objection
@@ -55,11 +64,12 @@ pub shared type FakeLab {
   pub goes_on_with_usual_prompt: Bool = false,  // in place of its question of whether to go on
   pub headings: List<Heading?> = [none],        // It goes round these, with one for each prompt.
   pub on_bad_plan: Objection = :refuses,
-  pub at_first: List<Objection> = [],  // It uses these up before it settles on `on_bad_plan`.
+  pub at_first: List<Objection> = [],   // It uses these up before it settles on `on_bad_plan`.
   pub loads: List<Int> = [15, 15, 15],  // These aren't the sample study's greens.
   pub scrambles_to: List<Int>? = none,  // Otherwise it adds a second to each green.
-  pub max_green: Int = 1_000,  // It objects to a longer one as soon as that's typed.
-  pub max_total: Int = 1_000,  // It does the same if its greens would add up to more.
+  pub max_green: Int = 1_000,           // It objects to a longer one as soon as that's typed.
+  pub max_total: Int = 1_000,           // It does the same if its greens would add up to more.
+  pub with_cycle: CycleHabits? = none,
   pub delay_per_run: Int = 0,  // A model with a memory adds this for each earlier run of a session.
   pub licenses: Int = 1_000,
   pub gets_more_licenses: Bool = false,  // after it has once failed to start
@@ -95,6 +105,7 @@ pub FakeLab is Lab {
   }
 
   fn loaded_greens(self) -> List<Int> { @loads }
+  fn cycle_habits(self) -> CycleHabits? { @with_cycle }
 
   fn scrambled(self, greens: List<Int>) -> List<Int> {
     @scrambles_to else greens.map(green => green + 1)
@@ -138,6 +149,13 @@ fn ask(edit input: io.Reader, prompt: Str) -> Text {
 
 fn number_in(word: Str) -> Int { word.to_int() else panic("the driver typed {word}") }
 
+fn cycle_filled_by(greens: [Int]) -> Int? { greens.sum() + (try Lab.cycle_habits()).lost_time }
+
+fn passes_check(total_green: Int, cycle: Int?) -> Bool {
+  (some(habits), some(seconds)) = (Lab.cycle_habits(), cycle) else return true
+  not habits.checks_total or total_green + habits.lost_time <= seconds
+}
+
 pub fn run_model() -> u8 {
   converse() catch _ { return 1 }
   0
@@ -150,6 +168,8 @@ fn converse() {
 
   prompts = Lab.prompts_shown()
   var greens = Lab.loaded_greens(), accepted = greens, retyped = 0, drift = 0
+  habits = Lab.cycle_habits()
+  var cycle = cycle_filled_by(greens)
   loop {
     line = ask(edit input, prompts.usual)
     var refusal = "*** NO\r\n", question = Lab.go_on_question()
@@ -157,7 +177,8 @@ fn converse() {
       phase = number_in(id) - 1
       seconds = number_in(ask(edit input, prompts.seconds))
       Lab.log_green(phase, seconds)
-      if Lab.allows_green(seconds, greens.sum() - greens[phase] + seconds) {
+      total = greens.sum() - greens[phase] + seconds
+      if Lab.allows_green(seconds, total) and passes_check(total, cycle) {
         greens[phase] = seconds
         retyped += 1
         continue
@@ -165,11 +186,25 @@ fn converse() {
 
       refusal = "*** TOO LONG\r\n"
       question = prompts.seconds
+    } else if line == "CYCLE" and habits is some(own) {
+      seconds = number_in(ask(edit input, prompts.seconds))
+      if seconds <= own.max_cycle and passes_check(greens.sum(), seconds) {
+        cycle = seconds
+        if own.resets_to is some(reset) {
+          greens = reset
+          greens[seconds % greens.size] += seconds - own.lost_time - reset.sum()
+        }
+
+        continue
+      }
+
+      refusal = "*** BAD CYCLE\r\n"
+      question = prompts.seconds
     } else {
       if line == "QUIT" { Lab.log_quit(session) }
       if line != "RUN" { return }
       figures = figures_for(greens).map(((delay, wait)) => (delay + drift, wait))
-      Lab.log(Run { session, greens, retyped, figures })
+      Lab.log(Run { session, cycle, greens, retyped, figures })
       retyped = 0
       drift += Lab.drift()
       if figures is some((delay, wait)) {
@@ -179,7 +214,8 @@ fn converse() {
       }
     }
 
-    match Lab.objection() {
+    objection = Lab.objection()
+    match objection {
       :refuses => {}
       :refuses_and_rolls_back => greens = accepted
       :refuses_and_reloads => greens = Lab.loaded_greens()
@@ -198,6 +234,7 @@ fn converse() {
       }
     }
 
+    if objection is not :refuses { cycle = cycle_filled_by(greens) }
     io.write_stdout(refusal)
   }
 }

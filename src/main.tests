@@ -1,6 +1,8 @@
 // These tests run the real main on a simulated machine, against the model in fake_model.tests.
-import server/scenarios { CommandResult, run_command, write_file }
-import ./fake_model { FakeLab, Heading, Lab, Objection, Prompts, Run, figures_for, run_model }
+import server/scenarios { CommandResult, read_file, run_command, write_file }
+import ./fake_model {
+  CycleHabits, FakeLab, Heading, Lab, Objection, Prompts, Run, figures_for, run_model,
+}
 import ./samples { range_json, study_json }
 
 with Lab = FakeLab {}
@@ -150,30 +152,44 @@ fn set_up(junction: Junction, fields: Str = "") {
   Lab.loads = junction.map(phase => phase.loaded)
 }
 
-// Judges a run of the driver by the model's own log.
-fn expect_faithful(junction: Junction, budget: Int) {
+// Judges a run of the driver by the model's own log. If the study has a range, `range` has the
+// cycles that it allows.
+fn expect_faithful(junction: Junction, budget: Int, range: List<Int>? = none) {
   result = run_command("-b {budget} -s study model")
+  lost_time = junction.sum(phase => phase.gap)
+  cycles: List<Int> = range else [cycle_of(junction)]
   expect Lab.runs.size <= budget and Lab.stray_lines == []
   expect Lab.typed_greens.all(((phase, green)) => green >= junction[phase].minimum)
   for run in Lab.runs {
-    expect run.greens.sum() + junction.sum(phase => phase.gap) == cycle_of(junction)
+    expect cycles.has(run.greens.sum() + lost_time)
+    expect run.cycle is none or run.cycle == run.greens.sum() + lost_time
     for index, phase in junction { expect run.greens[index] >= phase.minimum }
   }
 
-  expect result.stderr.count(unchecked) == min(recommended(result.stdout, junction.size).size, 1)
+  var rows = recommended(result.stdout, junction.size + if range is none { 0 } else { 1 })
+  if range is not none {
+    for edit row in rows {
+      cycle = row.remove(0)
+      expect cycle == row[..junction.size].sum() + lost_time
+    }
+  }
+
+  expect result.stderr.count(unchecked) == min(rows.size, 1)
+  expect result.stderr.count(unchecked_cycle) == if range is none { 0 } else { min(rows.size, 1) }
   if result.exit_code == 3 {
     expect Lab.objections is [:crashes | :hangs]
     expect Lab.sessions == 1 and Lab.runs.size <= 1 and Lab.runs.all(run => run.figures is none)
     return
   }
 
-  // The model runs each plan that's listed, unless it objects to a green as that's typed.
+  // The model runs each plan that's listed, unless it objects to a value as that's typed.
   listed = result.stderr.lines().filter(line => line.starts_with("trial "))
   expect listed.size <= budget
   var runs = Lab.runs.reversed()
   for line in listed {
     greens = (line.words().get(2) else "").split('/').filter_map(word => word.to_int())
-    if greens.any(green => green > Lab.max_green) {
+    is_too_long = Lab.with_cycle is some(habits) and greens.sum() + lost_time > habits.max_cycle
+    if is_too_long or greens.any(green => green > Lab.max_green) {
       expect not line.contains("gave delay")
       continue
     }
@@ -188,7 +204,7 @@ fn expect_faithful(junction: Junction, budget: Int) {
 
   expect runs.is_empty()
     and result.exit_code == if Lab.runs.any(run => run.figures is not none) { 0 } else { 1 }
-  expect_sound(recommended(result.stdout, junction.size))
+  expect_sound(rows)
 }
 
 test "on any junction, the model runs the listed plans, whatever each refusal does to its greens" (
@@ -290,6 +306,64 @@ test "with after_refusal and any other fields, only a model that hangs is waited
     expect_faithful(junction, budget)
     hangs = Lab.objections.count(made => made is :hangs)
     expect Clock.monotonic() - started < 30s * (hangs + 1)
+  })
+}
+
+type CycleStep = Int where 1 <= it <= 5
+type CycleCommand = lacking | keeps_greens | alters_greens
+data Limits { below: Slack, above: Minimum, step: CycleStep, headroom: Slack }
+
+test "with a range, the model runs the listed cycles, and the order of typing gets none refused" (
+  junction: Junction,
+  limits: Limits,
+  command: CycleCommand,
+  checks_total: Bool,
+  model_reach: Slack,
+  scrambled: [u8; 5],
+  prompts: Prompts,
+  at_first: List<Objection>,
+  objection: Objection,
+  max_green: MaxGreen,
+  budget: SmallBudget,
+) with scenarios {
+  with_model(() => {
+    Lab.prompts = prompts
+    steps = `{"type": "CYCLE", "until": "Q"}, {"type": "{seconds}"}`.replace("Q", prompts.seconds)
+    flags =
+      "\"checks_total\": {checks_total}, \"cycle_alters_greens\": {command is :alters_greens},"
+    set_up(junction, "{flags} \"set_cycle\": [{if command is :lacking { "" } else { steps }}],")
+
+    start = cycle_of(junction)
+    shortest = max(start - 2 * limits.below, 0)
+    longest = start + 2 * limits.above
+    maximum = (junction.map(phase => phase.minimum + phase.spare).max() else 0) + limits.headroom
+    range = "\"min_cycle\": {shortest}, \"max_cycle\": {longest}, \"cycle_step\": {limits.step},"
+    source = (read_file("study") else panic("it was just written"))
+      .replace(`"phases"`, "{range} \"phases\"")
+      .replace(`"gap"`, "\"max_green\": {maximum}, \"gap\"")
+    write_file("study", source)
+
+    // What it loads or scrambles to may fill a longer or a shorter cycle than any in the range.
+    minimums = junction.map(phase => Int(phase.minimum))
+    Lab.loads = junction.map(phase => phase.minimum + phase.loaded - 1)
+    Lab.scrambles_to =
+      List.filled_by(junction.size, phase => minimums[phase] + scrambled[phase] % 20)
+    if command is not :lacking {
+      Lab.with_cycle = CycleHabits {
+        lost_time: junction.sum(phase => phase.gap),
+        max_cycle: start - 1 + 2 * model_reach,
+        checks_total,
+        resets_to: if command is :alters_greens { minimums } else { none },
+      }
+    }
+
+    Lab.at_first = at_first
+    Lab.on_bad_plan = objection
+    Lab.max_green = max_green
+
+    cycles = List.filled_by(longest - shortest + 1, extra => shortest + extra)
+    expect_faithful(junction, budget, cycles.filter(cycle => (cycle - start) % limits.step == 0))
+    expect Lab.typed_greens.all(((_, green)) => green <= maximum)
   })
 }
 
