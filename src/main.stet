@@ -18,6 +18,7 @@ spec fn suits_study(plan: Plan) -> Bool {
   any Study.parse returned study {
     is_same_junction(plan, study.start)
       and is_allowed(plan.cycle, study.start.cycles)
+      and (plan.cycle == study.start.cycle or study.dialogue.set_cycle is not none)
       and plan.greens.sum() + study.start.gaps.sum() == plan.cycle
       and plan.greens.size == study.start.minimums.size
       and every phase, minimum in study.start.minimums { plan.greens[phase] >= minimum }

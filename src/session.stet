@@ -23,7 +23,10 @@ pub type Session {
   // The driver's record is right whenever it's relied on.
   claim @dials.is_in_doubt or holds_greens(@held, @dials.greens)
   claim @dials.cycle is none or @dials.cycle == @held_cycle
-  claim @dials.is_in_doubt or @dials.greens.sum() + @study.start.gaps.sum() <= @study.start.cycle
+  // Its greens fit its cycle, unless that has just altered them, and the minimums always do.
+  claim may_fit(@dials.greens.sum(), @dials.cycle, @study)
+    or (@dials.is_in_doubt and (@dials.cycle is none or @study.dialogue.cycle_alters_greens))
+  claim may_fit(@study.start.minimums.sum(), @dials.cycle, @study)
 
 spec fn holds_greens(held: [Seconds?], greens: [Seconds]) -> Bool {
   held.size == greens.size and every phase in 0..greens.size { held[phase] == greens[phase] }
@@ -31,13 +34,31 @@ spec fn holds_greens(held: [Seconds?], greens: [Seconds]) -> Bool {
 
 spec fn nothing_held(phase_count: Int) -> [Seconds?] { range_list(0, phase_count).map(_ => none) }
 
+// This much green and the gaps are within the model's cycle. One that's never typed is taken to be
+// the longest that the study allows.
+spec fn fits(total_green: Int, typed_cycle: Seconds?, study: Study) -> Bool {
+  total = total_green + study.start.gaps.sum()
+  if not study.dialogue.types_cycle() { return total <= study.start.cycles.longest }
+  typed_cycle is some(cycle) and total <= cycle
+}
+
+// The same, unless the cycle is still to be typed.
+spec fn may_fit(total_green: Int, typed_cycle: Seconds?, study: Study) -> Bool {
+  fits(total_green, typed_cycle, study) or (study.dialogue.types_cycle() and typed_cycle is none)
+}
+
 // Typing this green can't take the model's total over the cycle. A phase's minimum adds nothing to
 // greens that keep the minimums, so it's safe whatever they are. For more, they have to be known.
-spec fn keeps_total(held: [Seconds?], phase: Size, green: Seconds, junction: Plan) -> Bool {
-  junction.minimums.get(phase) == green
+spec fn keeps_total(
+  held: [Seconds?],
+  held_cycle: Seconds?,
+  phase: Size,
+  green: Seconds,
+  study: Study,
+) -> Bool {
+  study.start.minimums.get(phase) == green
     or (held.all(known => known is not none)
-      and held.with_item_at(phase, some(green)).sum(known => known else 0) + junction.gaps.sum()
-        <= junction.cycle)
+      and fits(held.with_item_at(phase, some(green)).sum(known => known else 0), held_cycle, study))
 }
 
 // Why the model didn't do as it was asked.
@@ -95,6 +116,7 @@ pub fn Session.try_plan(edit self, plan: Plan) -> Outcome {
   claim if result is :scored(_) { not @dials.is_in_doubt and @dials.greens == plan.greens }
   claim before Session.set_green(_, phase, green) {
     old @dials.is_in_doubt
+      or ((old @study.dialogue).types_cycle() and old @dials.cycle is none)
       or (old @dials.greens).get(phase) != green
       or (old @study.dialogue.cycle_alters_greens and Session.set_cycle returned _)
   }
@@ -118,20 +140,12 @@ pub fn Session.try_plan(edit self, plan: Plan) -> Outcome {
 fn Session.run_plan(edit self, plan: Plan) -> Score {
   proved require is_same_junction(plan, @study.start)
   claim if succeeds { not @dials.is_in_doubt and @dials.greens == plan.greens }
+  claim if succeeds and @study.dialogue.types_cycle() { @dials.cycle == plan.cycle }
 
-  @settle_doubt()
-  if @study.dialogue.types_cycle() and @dials.cycle != plan.cycle {
-    // A model might refuse a cycle that its greens don't fit. If the cycle alters them, making them
-    // fit means typing them twice, so that's only done for a model that's known to check.
-    is_too_full = @dials.greens.sum(green => Int(green)) > plan.greens.sum(green => Int(green))
-    if is_too_full and (@study.dialogue.checks_total or not @study.dialogue.cycle_alters_greens) {
-      @change_greens(plan.greens)
-    }
+  if @study.dialogue.types_cycle() and @dials.cycle != plan.cycle { @change_cycle(plan) }
 
-    @change_cycle(plan.cycle)
-    @settle_doubt()
-  }
-
+  // If the model's greens are in doubt, only a minimum is sure not to raise its total.
+  if @study.dialogue.checks_total and @dials.is_in_doubt { @change_greens(plan.minimums) }
   @change_greens(plan.greens)
 
   cycle = @dials.cycle
@@ -142,29 +156,44 @@ fn Session.run_plan(edit self, plan: Plan) -> Score {
   score
 }
 
-// If the model's greens are in doubt, only a minimum is sure not to raise its total.
-fn Session.settle_doubt(edit self) {
-  if @study.dialogue.checks_total and @dials.is_in_doubt { @change_greens(@study.start.minimums) }
-}
+// A model might refuse a cycle that its greens don't fit, so they're made to fit first. If the
+// cycle alters them, that means typing them twice, so it's only done for a model that's known to
+// check.
+fn Session.change_cycle(edit self, plan: Plan) {
+  proved require is_same_junction(plan, @study.start) and @study.dialogue.types_cycle()
+  claim if succeeds { @dials.cycle == plan.cycle and Session.set_cycle returned _ }
 
-fn Session.change_cycle(edit self, cycle: Seconds) {
-  keeps_known_greens = not @dials.is_in_doubt and not @study.dialogue.cycle_alters_greens
+  checks_total = @study.dialogue.checks_total
+  keeps_greens = not @study.dialogue.cycle_alters_greens
+  is_too_full = @dials.greens.sum(green => Int(green)) > plan.greens.sum(green => Int(green))
+  if checks_total and (@dials.is_in_doubt or @dials.cycle is none) {
+    @change_greens(plan.minimums)
+  } else if is_too_full and (checks_total or keeps_greens) {
+    @change_greens(plan.greens)
+  }
+
+  were_known = not @dials.is_in_doubt
   @dials.note_asking()
-  @set_cycle(cycle)
-  @dials.note_cycle(cycle)
-  if keeps_known_greens { @dials.note_accepted() }
+  @set_cycle(plan.cycle)
+  @dials.note_cycle(plan.cycle)
+  if were_known and keeps_greens { @dials.note_accepted() }
 }
 
 fn Session.change_greens(edit self, greens: [Seconds]) {
   proved require greens.size == @study.start.minimums.size
   proved require every phase, minimum in @study.start.minimums { greens[phase] >= minimum }
   proved require every phase, maximum in @study.start.maximums { greens[phase] <= maximum }
-  proved require greens.sum() + @study.start.gaps.sum() <= @study.start.cycle
-  proved require if @study.dialogue.checks_total and @dials.is_in_doubt {
+  proved require may_fit(greens.sum(), @dials.cycle, @study)
+  proved require if @study.dialogue.checks_total {
     greens == @study.start.minimums
+      or (not @dials.is_in_doubt and fits(greens.sum(), @dials.cycle, @study))
   }
 
   claim if succeeds { not @dials.is_in_doubt and @dials.greens == greens }
+  claim @dials.cycle == if succeeds { old @dials.cycle } else { none }
+  claim before Session.set_green(_, phase, green) {
+    old @dials.is_in_doubt or (old @dials.greens).get(phase) != green
+  }
 
   phases = @dials.to_retype(greens)
   cycle = @dials.cycle
@@ -178,9 +207,10 @@ fn Session.change_greens(edit self, greens: [Seconds]) {
 
     // If they were known, they still are, and the total has stayed within the cycle.
     invariant if not old @dials.is_in_doubt {
-      holds_greens(@held, @dials.greens)
-        and @dials.greens.sum() + @study.start.gaps.sum() <= @study.start.cycle
+      holds_greens(@held, @dials.greens) and may_fit(@dials.greens.sum(), cycle, @study)
     }
+
+    invariant @held_cycle == old @held_cycle and @dials.cycle is none
 
     invariant every other in 0..greens.size {
       @dials.greens[other] == greens[other] or @dials.greens[other] == (old @dials.greens)[other]
@@ -198,7 +228,10 @@ fn Session.set_green(edit self, phase: Size, green: Seconds) {
   proved require @dials.is_in_doubt and @dials.cycle is none and phase < @held.size
   proved require @study.start.minimums.get(phase) is some(minimum) and green >= minimum
   proved require @study.start.maximums.get(phase) is some(maximum) and green <= maximum
-  proved require if @study.dialogue.checks_total { keeps_total(@held, phase, green, @study.start) }
+  proved require if @study.dialogue.checks_total {
+    keeps_total(@held, @held_cycle, phase, green, @study)
+  }
+
   claim @dials == old @dials and if succeeds { @held_cycle == old @held_cycle }
   claim before Session.play(_, steps) { steps == (old @study).steps_to_set(phase, green) }
   claim if succeeds { Session.play returned _ }
@@ -219,6 +252,12 @@ fn Session.set_green(edit self, phase: Size, green: Seconds) {
 
 fn Session.set_cycle(edit self, cycle: Seconds) {
   proved require @dials.is_in_doubt and @dials.cycle is none
+
+  // A model that checks is never given a cycle that's shorter than the greens and gaps it holds.
+  proved require if @study.dialogue.checks_total {
+    holds_greens(@held, @dials.greens) and @dials.greens.sum() + @study.start.gaps.sum() <= cycle
+  }
+
   claim @dials == old @dials
   claim before Session.play(_, steps) { steps == (old @study.dialogue).steps_to_set_cycle(cycle) }
   claim if succeeds { Session.play returned _ and @held_cycle == cycle }
