@@ -146,7 +146,6 @@ fn shared_out(seconds: Seconds, greens: [Seconds], rooms: [Seconds]) -> List<Int
   var parts = List.filled(rooms.size, 0), left = Int(seconds)
   while left > 0 {
     invariant left >= 0 and parts.size == rooms.size and parts.sum() + left == seconds
-    invariant every phase, room in rooms { 0 <= parts[phase] <= room }
 
     weights = List.filled_by(rooms.size, phase => {
       if parts[phase] < rooms[phase] { max(greens[phase], 1) } else { 0 }
@@ -158,7 +157,6 @@ fn shared_out(seconds: Seconds, greens: [Seconds], rooms: [Seconds]) -> List<Int
         and parts.size == rooms.size
         and parts.sum() + left == seconds
       invariant weight_left == weights[phase..].sum()
-      invariant every other, room in rooms { 0 <= parts[other] <= room }
 
       if weight == 0 { continue }
       offer = (unoffered * weight + weight_left / 2) / weight_left

@@ -142,6 +142,13 @@ fn Session.run_plan(edit self, plan: Plan) -> Score {
   claim if succeeds { not @dials.is_in_doubt and @dials.greens == plan.greens }
   claim if succeeds and @study.dialogue.types_cycle() { @dials.cycle == plan.cycle }
 
+  // These repeat claims of `try_plan`, which take far longer to prove without them.
+  claim Session.set_cycle.calls.size <= 1
+  claim Session.run_model.calls.size <= 1
+  claim before Session.run_model(_, meant) { meant == plan }
+  claim if succeeds { Session.run_model returned result }
+  claim every Session.run_model returned score { succeeds and result == score }
+
   if @study.dialogue.types_cycle() and @dials.cycle != plan.cycle { @change_cycle(plan) }
 
   // If the model's greens are in doubt, only a minimum is sure not to raise its total.
@@ -162,6 +169,7 @@ fn Session.run_plan(edit self, plan: Plan) -> Score {
 fn Session.change_cycle(edit self, plan: Plan) {
   proved require is_same_junction(plan, @study.start) and @study.dialogue.types_cycle()
   claim if succeeds { @dials.cycle == plan.cycle and Session.set_cycle returned _ }
+  claim Session.set_cycle.calls.size <= 1
 
   checks_total = @study.dialogue.checks_total
   keeps_greens = not @study.dialogue.cycle_alters_greens
@@ -211,7 +219,6 @@ fn Session.change_greens(edit self, greens: [Seconds]) {
     }
 
     invariant @held_cycle == old @held_cycle and @dials.cycle is none
-
     invariant every other in 0..greens.size {
       @dials.greens[other] == greens[other] or @dials.greens[other] == (old @dials.greens)[other]
     }
