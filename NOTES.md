@@ -21,6 +21,7 @@
 - Of two plans with the same figures, only the one that was tried first is recommended.
 - The search stops early once it has tried every move from each of its best plans. It may also leave one trial of the budget unused.
 - A study has a range whenever `min_cycle` and `max_cycle` differ, even if the step or the greens' limits leave only one cycle to try.
+- The cycle's first step is about half of the range that the greens can fill, and never more than the starting cycle.
 - When phases share a change of cycle, they do so in proportion to their greens, and the others make up for any that reaches its limit.
 - If the starting plan is refused, the search spreads out from it until the model accepts one.
 - Every green is typed in a new session, and again after any refusal, since the model may have gone back to the plan before or to the greens that it loaded.

@@ -1,6 +1,6 @@
 # Turn the Dials for Me
 
-`dials` searches for better traffic signal timings by trying them on a console junction model, which it operates through a pseudo-terminal. It moves whole seconds of green between phases, in large steps and then in small ones, and retypes only the greens that change, or all of them after a refusal. It recommends the best tradeoffs that it found between vehicle delay and pedestrian waiting, after repeating each in a fresh session. It runs on Linux.
+`dials` searches for better traffic signal timings by trying them on a console junction model, which it operates through a pseudo-terminal. It moves whole seconds of green between phases, and changes the cycle if the study allows that, in large steps and then in small ones. It retypes only the values that change, or all of them after a refusal. It recommends the best tradeoffs that it found between vehicle delay and pedestrian waiting, after repeating each in a fresh session. It runs on Linux.
 
 ## Try it
 `stet build` writes the program to tmp/main. The demo's model needs Python 3.
@@ -19,6 +19,18 @@ Each trial is listed on standard error as it's run, and the results go to standa
          38          12         22     6          28.73            41.00
     …
          30          12         14    22          42.13            31.93
+
+The second study has the same start, and searches cycles of 50 to 120 s too:
+
+    tmp/main --study demo/high_street_cycles.json demo/junction_model.py
+    …
+    The starting plan 38/12/20/8 (cycle 100) gave delay 29.4 and wait 39.94.
+
+    Recommended greens in seconds, each confirmed in a fresh session:
+    Cycle  High St  Right turn  Mill Lane  Walk  Vehicle delay  Pedestrian wait
+       68       21           7         12     6          27.24            27.06
+       67       21           7         11     6          27.36            26.76
+    …
 
 Options come before the model's program, and whatever follows that is passed to the model.
 
@@ -39,7 +51,11 @@ Options come before the model's program, and whatever follows that is passed to 
 | 4 | The results couldn't be written |
 
 ## Writing a study
-Start from [demo/high_street.json](demo/high_street.json). `cycle` is in seconds. Each of the `phases` has a `name`, the `green` to start from, a `min_green`, and the safety `gap` that follows it. Give it an `id` if the model doesn't number its phases from 1. If the model checks its total as each green is typed, give `checks_total`, and you can start from any plan.
+Start from [demo/high_street.json](demo/high_street.json). `cycle` is the starting plan's, in seconds. Each of the `phases` has a `name`, the `green` to start from, a `min_green`, and the safety `gap` that follows it. It may have a `max_green`. Give it an `id` if the model doesn't number its phases from 1. If the model checks its total as each green is typed, give `checks_total`, and you can start from any plan.
+
+To search the cycle too, as [demo/high_street_cycles.json](demo/high_street_cycles.json) does, give `min_cycle`, `max_cycle` or both, and the dialogue's `set_cycle`. They default to `cycle`, and make a range if they differ. The allowed cycles lie between them, inclusive, and differ from `cycle` by a multiple of `cycle_step`, which is 1 by default. Gaps never change, and cycles that no allowed greens fill are skipped. The starting plan has to keep all of these limits. All cycles share one budget and one set of best plans.
+
+**Figures that are counted per cycle can't be compared across cycles.** A short cycle has fewer arrivals, so its total delay or its count of people waiting would look better even if everyone waited longer. With a range, use figures per vehicle, per person or per hour. `dials` can't tell which kind it's given.
 
 The `dialogue` has these fields, of which those in brackets may be left out:
 
@@ -50,15 +66,18 @@ The `dialogue` has these fields, of which those in brackets may be left out:
 | (`exact_prompts`) | `true` if `prompt`, `first_prompt` and each `until` only count when they're the whole of the last line that isn't blank, ignoring spaces at either end. Give it if other lines can end as a prompt does, as `*** RESULTS ***` does for `*`. A pause partway through a line can still mislead, such as one after that heading's first `*` |
 | (`opening`) | The steps that lead from there to `prompt`, such as loading the junction |
 | `set_green` | The steps that change one green, with `{phase}` for its id and `{seconds}` |
+| (`set_cycle`) | The steps that change the cycle, with `{seconds}`, or `[]` if the model adds up its own cycle. A range needs it. With or without one, it's typed in a new session, after a refusal, and when the cycle changes. A refusal of it only refuses that plan |
+| (`cycle_alters_greens`) | `true` if typing a cycle disturbs the greens. They're then all typed after it |
 | `run` | The steps that make the model report |
 | (`quit`) | The steps that end it. After those, its terminal hangs up |
 | `refusals` | Phrases that only appear when the model refuses a value or a plan |
 | (`after_refusal`) | Questions that it may ask after refusing, such as `TRY AGAIN (Y/N)?`. They follow the same rules as prompts, including `exact_prompts`. If a reply has a refusal and ends with one, the wait ends, nothing is typed in answer, and the model is restarted. A question that you leave out can cost the whole timeout, or if it's the same as `prompt`, be taken for that |
 | `vehicle_delay`, `pedestrian_wait` | Patterns for figures in the report. If there are several, the figures are added |
 | (`green_used`) | A pattern for the green that the report says it used for `{phase}`. Give it if you can, since it catches a value that the model ignored or altered. If a plan is recommended without it, a line on standard error says so, even with `--quiet` |
-| (`checks_total`) | `true` if the model refuses a green that takes its total over the cycle. In a new session or after a refusal, every green is then set to its `min_green` before the plan's are typed. The model has to take those minimums, since a refusal of one counts as a refusal of the plan |
+| (`cycle_used`) | A pattern for the cycle that the report says it used. A wrong one leaves the trial unanswered. If a study has a range, and a plan is recommended without it, a line on standard error says that too |
+| (`checks_total`) | `true` if the model refuses a green that takes its total over the cycle, or a cycle that's shorter than the greens and gaps that it holds. In a new session or after a refusal, every green is then set to its `min_green` before the plan's cycle and greens are typed. With `cycle_alters_greens`, that's done after each cycle too. The model has to take those minimums, since a refusal of one counts as a refusal of the plan |
 
-A step is a line to `type`, and the prompt to wait `until` if that isn't the usual one. The last step of `opening`, `set_green` and `run` has to lead back to the usual one.
+A step is a line to `type`, and the prompt to wait `until` if that isn't the usual one. The last step of `opening`, `set_green`, `set_cycle` and `run` has to lead back to the usual one.
 
 A pattern is some words from one line, with `#` for the figure and `*` for any other word. It has to match exactly once. Words are separated by any amount of space, `=` or `:`. A time such as `1:30` is one word, unless the pattern has its first part, as `ARM 1: #` does. If a model only reports queues, add up the mean queue on each arm, which is the vehicle-hours of delay in an hour. For the demo, that would be:
 
@@ -75,24 +94,25 @@ These can still be misread without warning:
 A trial here is one plan put to the model, along with its answer as the driver read it.
 
 Proved:
-- Every plan that's tried or recommended has the study file's cycle, minimums and gaps. Its greens and those gaps add up exactly to that cycle, and no green is below its minimum. A move changes two greens and nothing else.
-- No trial, in the search or among the confirmations, beats a recommended plan by doing better on one measure and no worse on the other.
+- Every plan that's tried or recommended has a cycle that the study file allows, which without `set_cycle` is the starting one. Its greens and the file's gaps add up exactly to that cycle, and each green is within its minimum and maximum. A shift between phases changes two greens and nothing else.
+- No trial of any cycle, in the search or among the confirmations, beats a recommended plan by doing better on one measure and no worse on the other.
 - The search's record has every one of its trials, each answer beside its own plan, and nothing else. The figures or the refusal that's passed on to be listed with a plan came from a trial of that plan.
 - The search's best plans leave nothing out: each accepted trial is matched or beaten by one of them. If they all repeat their figures, they're all recommended.
 - A plan is only recommended if it gave exactly the same figures in a new session that ran no other trial.
 - The trials, counting confirmations, never exceed the budget, and each types the `run` steps at most once.
 - The search never gives the model the same greens twice, so it never goes back to a refused plan.
-- The `run` steps are only typed once the model has taken all of that plan's greens, in this session and since its last refusal. After an accepted plan, no green is retyped unless it changes.
-- No green is typed that's below its minimum. With `checks_total`, each one that's typed either is that minimum, which can't raise the total of a plan that keeps the minimums, or is typed when all of the model's greens are known and leaves them within the cycle.
+- The `run` steps are only typed once the model has taken all of that plan's greens, and its cycle if `set_cycle` has steps, in this session and since its last refusal. With `cycle_alters_greens`, it has taken the greens since the cycle. After an accepted plan, the cycle isn't retyped unless it changes, and no green is unless it changes or a new cycle alters it.
+- No green is typed outside its minimum and maximum. With `checks_total`, each one that's typed either is that minimum, which can't raise the total of a plan that keeps the minimums, or is typed when the model's cycle and all of its greens are known, and leaves them within that cycle. If no cycle is ever typed, the study's longest stands for it. With `checks_total`, too, a cycle is only typed when the greens are known and fit it.
 - The driver stops each copy of the model before it starts the next, and before it exits normally.
 
 Where the proofs stop:
 - They rely on the driver's reading of each reply, which is only tested. If it misses a refusal, or takes a question or part of a report for the prompt, the model may run the wrong greens. If it misreads a figure, the confirmation will misread it in the same way.
-- They assume that a model keeps a green that it took without refusing, until that's retyped or it next refuses something or breaks down. One that silently alters a green, or resets them after a run that it accepted, is only caught if the study has `green_used`, which is checked at run time on every report. A confirmation catches the reset too, but only for a plan that would have been recommended.
+- They assume that a model keeps a green or a cycle that it took without refusing, until that's retyped or it next refuses something or breaks down, except as `cycle_alters_greens` says. If no cycle is typed, they assume that it has the plan's. One that silently alters a value, or resets them after a run that it accepted, is only caught if the study has `green_used` and `cycle_used`, which are checked at run time on every report. A confirmation catches the reset too, but only for a plan that would have been recommended.
 - They say what may be run and recommended, and not that anything is. That a working model gets recommendations is tested.
-- They take the study's word for what its steps do. If `opening` or `set_green` also runs the model, that isn't counted.
+- They take the study's word for what its steps do. If `opening`, `set_green` or `set_cycle` also runs the model, that isn't counted.
 
 Only tested:
-- Decoding the study, filling in and typing its steps, reading figures and refusals from replies, and printing the results. These are compared with a model's own log, on generated junctions of three to five phases. The models refuse a plan or a single green, and then keep, roll back, reload or scramble their greens, or ask a question that may look like their prompt. Others check their total at each green, starting from any plan, or pause after a line that has a prompt in it, or crash, hang, flood the terminal or remember earlier runs. Figures are also read from generated rows of whole numbers and decimals whose columns run together.
+- Decoding the study, filling in and typing its steps, reading figures and refusals from replies, and printing the results. These are compared with a model's own log, on generated junctions of three to five phases. The models refuse a plan or a single green, and then keep, roll back, reload or scramble their greens, or ask a question that may look like their prompt. Others check their total at each green, starting from any plan, or pause after a line that has a prompt in it, or crash, hang, flood the terminal or remember earlier runs. With generated ranges, they also refuse cycles, load or go back to other ones, and alter their greens at each. Figures are also read from generated rows of whole numbers and decimals whose columns run together.
 - That stopping a model leaves none of its processes running, and that none is left if the driver is interrupted or killed.
-- How good the plans are. The search is a heuristic, and needn't find the best plans that exist. On a test junction of four phases it does with a budget of a few thousand, and covers nine tenths as much of the tradeoff with 150.
+- That the search only stops for lack of moves once it has tried, from each best plan, every one-second shift and the next allowed cycle each way, with each phase bearing the difference or with several sharing it. This is compared with a list of all the plans of small generated junctions.
+- How good the plans are. The search is a heuristic, and needn't find the best plans that exist. On a test junction of four phases it does with a budget of a few thousand, and covers nine tenths as much of the tradeoff with 150. The demo's second study gets a plan with delay below 28 and wait below 30.
