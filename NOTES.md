@@ -1,7 +1,7 @@
 # Notes
 
 ## Open questions
-- **Should the message for a starting green below its minimum name `min_green`?** The newer limits' messages name their fields. This one still says "below its minimum", since a study without those fields has to behave exactly as it did.
+None.
 
 ## Rules that must always hold
 1. Every plan that's tried or recommended has an allowed cycle, which its greens and the safety gaps fill exactly. No green is typed outside its minimum and maximum.
@@ -13,6 +13,7 @@
 7. No copy of the model is left running afterward.
 8. With `checks_total`, the order of typing never gets a plan refused, whichever cycle the model loads or goes back to, and however it alters the greens, provided that they keep the minimums and fit its cycle.
 9. Whichever of the dialogue's optional fields I give, the model is only run on the cycle and greens of the plan being tried.
+10. Any answer beside one of my `also_try` plans is the model's answer for that very plan.
 
 ## Other rules
 - The model has to work a line at a time, be able to change one phase's green by itself, and keep its cycle and greens after a run that it accepts. Without `set_cycle`, it has to hold the study's cycle already.
@@ -23,7 +24,11 @@
 - A study has a range whenever `min_cycle` and `max_cycle` differ, even if the step or the greens' limits leave only one cycle to try.
 - The cycle's first step is about half of the range that the greens can fill, and never more than the starting cycle.
 - When phases share a change of cycle, they do so in proportion to their greens, and the others make up for any that reaches its limit.
-- If the starting plan is refused, the search spreads out from it until the model accepts one.
+- If the model accepts neither the starting plan nor any in `also_try`, the search spreads out from all of them until it accepts one.
+- An `also_try` plan that repeats the starting plan or an earlier entry isn't tried again. Its line gives that trial's answer.
+- `also_try` plans are trials like any other, so those that the budget can't pay for and confirm aren't tried. That doesn't change the exit code.
+- An `also_try` plan's line gives its trial's answer, even if its confirmation differs.
+- `also_try` plans are checked after the rest of the study. An entry that isn't a list of whole seconds is named by its place too.
 - Every green is typed in a new session, and again after any refusal, since the model may have gone back to the plan before or to the greens that it loaded.
 - Greens that go down are typed before those that go up. In a new session or after a refusal, that's judged by the study's greens or those last typed, which is only a guess. With `checks_total`, every phase is then set to its minimum first, and those that the plan gives more are raised. If the model refuses one of those minimums, every plan is refused until the study raises it.
 - A longer cycle is typed before the greens, and a shorter one after them, by the same guess. With `checks_total`, in a new session or after a refusal, it's typed straight after the minimums.
