@@ -135,7 +135,7 @@ fn starting_plan(file: StudyFile) -> Plan {
   Plan(cycles, greens, minimums, maximums, gaps) catch e {
     fail InvalidStudy {
       reason: match e {
-        :below_minimum(phase) => "the green of {file.phases[phase].name} is below its minimum"
+        :below_minimum(phase) => "the green of {file.phases[phase].name} is below its min_green"
         :above_maximum(phase) => "the green of {file.phases[phase].name} is above its max_green"
         :wrong_total(total) =>
           "the greens and gaps add up to {total} s, but the cycle is {file.cycle} s"

@@ -92,7 +92,7 @@ test "timings that break a rule are refused" {
   expect reason_after(`"cycle": 60`, `"cycle": 61`)
     == "the greens and gaps add up to 60 s, but the cycle is 61 s"
   expect reason_after(`"min_green": 6`, `"min_green": 11`)
-    == "the green of Walk is below its minimum"
+    == "the green of Walk is below its min_green"
   expect reason_after(`"gap": 4`, `"gap": -4`).contains("phases[1].gap")
   expect reason_after(`"green": 15`, `"green": 15.5`).contains("phases[1].green")
   expect reason_after(`"name": "Side"`, `"name": "Side", "id": "1"`) == "two phases have the id 1"

@@ -183,6 +183,7 @@ Main  Walk  Vehicle delay  Pedestrian wait
   12     8             52               28
   11     9             56               24
 """)
+expect_error(dials("-b 40", FIXED_CYCLE, [("Main", 9, 10), ("Walk", 11, 7)]), 2, "the green of Main is below its min_green")
 
 
 def around_28(model, min_cycle=27, **dialogue):
