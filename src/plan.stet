@@ -44,8 +44,9 @@ pub type PlanError =
   | below_minimum(phase: Size)
   | above_maximum(phase: Size)
   | wrong_total(total: Int)
-  | cycle_too_short
-  | cycle_too_long
+  | cycle_too_short(cycle: Int)
+  | cycle_too_long(cycle: Int)
+  | cycle_off_step(cycle: Int)
 
 // Makes a plan for the starting cycle.
 pub fn Plan.new(
@@ -70,16 +71,41 @@ pub fn Plan.new(
   }
 
   cycle = cycles.start
-  if cycle < cycles.shortest { fail PlanError.cycle_too_short }
-  if cycle > cycles.longest { fail PlanError.cycle_too_long }
+  if cycle < cycles.shortest { fail PlanError.cycle_too_short(cycle) }
+  if cycle > cycles.longest { fail PlanError.cycle_too_long(cycle) }
+  check_greens(greens, minimums, maximums)
+
+  total = total_time(greens, gaps)
+  if total != cycle { fail PlanError.wrong_total(total) }
+  Plan { cycle, greens, minimums, maximums, gaps, cycles }
+}
+
+// Makes another plan for the same junction, with the cycle that these greens fill.
+pub fn Plan.with_greens(self, greens: [Seconds]) -> Plan {
+  require greens.size == @greens.size
+  claim succeeds
+    == (is_allowed(greens.sum() + @gaps.sum(), @cycles)
+      and every phase in 0..greens.size { @minimums[phase] <= greens[phase] <= @maximums[phase] })
+  claim if succeeds { result.greens == greens and is_same_junction(result, self) }
+
+  check_greens(greens, @minimums, @maximums)
+  cycle = total_time(greens, @gaps)
+  if not @cycles.is_range() and cycle != @cycle { fail PlanError.wrong_total(cycle) }
+  if cycle < @cycles.shortest { fail PlanError.cycle_too_short(cycle) }
+  if cycle > @cycles.longest { fail PlanError.cycle_too_long(cycle) }
+  if (cycle - @cycles.start).floor_mod(@cycles.step) != 0 { fail PlanError.cycle_off_step(cycle) }
+  Plan { ..self, greens, cycle }
+}
+
+fn check_greens(greens: [Seconds], minimums: [Seconds], maximums: [Seconds]) {
   for phase, green in greens {
     if green > maximums[phase] { fail PlanError.above_maximum(phase) }
     if green < minimums[phase] { fail PlanError.below_minimum(phase) }
   }
+}
 
-  total = greens.sum(green => Int(green)) + gaps.sum(gap => Int(gap))
-  if total != cycle { fail PlanError.wrong_total(total) }
-  Plan { cycle, greens, minimums, maximums, gaps, cycles }
+fn total_time(greens: [Seconds], gaps: [Seconds]) -> Int {
+  greens.sum(green => Int(green)) + gaps.sum(gap => Int(gap))
 }
 
 pub fn Plan.phase_count(self) -> Size { @greens.size }

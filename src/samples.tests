@@ -36,3 +36,8 @@ pub const study_json = `
 pub const range_json = study_json
   .replace(`"phases"`, `"min_cycle": 40, "max_cycle": 80, "phases"`)
   .replace(`"run"`, `"set_cycle": [], "run"`)
+
+// Returns the study with `also_try` set to this JSON.
+pub fn also_trying(source: Str, plans: Str) -> Text {
+  source.replace(`"phases"`, "\"also_try\": {plans}, \"phases\"")
+}

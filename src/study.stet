@@ -1,7 +1,7 @@
 // The study file, which describes a junction and how to talk to its model.
 import json { Json }
 import ./figures { Pattern }
-import ./plan { CycleStep, Cycles, Plan, Seconds, max_seconds }
+import ./plan { CycleStep, Cycles, Plan, PlanError, Seconds, is_same_junction, max_seconds }
 
 // A terminal would act on a control character, and a newline would make one line into two.
 pub type Line = Text
@@ -61,6 +61,7 @@ data StudyFile {
   max_cycle: Seconds?,
   cycle_step: CycleStep = 1,
   phases: List<PhaseEntry>,
+  also_try: List<json.RawJson> = [],  // These are decoded in turn, to name the first that's wrong.
   dialogue: Dialogue,
 }
 
@@ -69,7 +70,7 @@ StudyFile is Json
 
 // The name is for people, and the id is what the model calls the phase.
 pub data Phase { name: Text, id: Text }
-pub data Study { phases: List<Phase>, start: Plan, dialogue: Dialogue }
+pub data Study { phases: List<Phase>, start: Plan, also_try: List<Plan>, dialogue: Dialogue }
 
 pub data InvalidStudy { reason: Text }
 
@@ -80,6 +81,10 @@ pub fn Study.parse(source: [u8]) -> Study {
 
   claim if succeeds and result.dialogue.set_cycle is none {
     result.start.cycles.shortest == result.start.cycles.longest
+  }
+
+  claim if succeeds {
+    every own in result.also_try { is_same_junction(own, result.start) }
   }
 
   file = json.decode_strict<StudyFile>(source) catch e { fail InvalidStudy { reason: "{e}" } }
@@ -102,7 +107,12 @@ pub fn Study.parse(source: [u8]) -> Study {
     }
   }
 
-  Study { phases, start, dialogue: file.dialogue }
+  var also_try = List<Plan>()
+  for index, entry in file.also_try {
+    also_try.push(own_plan(entry, index + 1, start, file.phases))
+  }
+
+  Study { phases, start, also_try, dialogue: file.dialogue }
 }
 
 spec fn has_timings_of(plan: Plan, file: StudyFile) -> Bool {
@@ -133,16 +143,39 @@ fn starting_plan(file: StudyFile) -> Plan {
   }
 
   Plan(cycles, greens, minimums, maximums, gaps) catch e {
+    fail InvalidStudy { reason: describe(e, file.phases, cycles) }
+  }
+}
+
+// Reads one entry of `also_try`. Its place counts from 1.
+fn own_plan(entry: json.RawJson, place: Int, start: Plan, phases: [PhaseEntry]) -> Plan {
+  name = "also_try plan {place}"
+  greens = entry.decode<List<Seconds>>() catch _ {
     fail InvalidStudy {
-      reason: match e {
-        :below_minimum(phase) => "the green of {file.phases[phase].name} is below its min_green"
-        :above_maximum(phase) => "the green of {file.phases[phase].name} is above its max_green"
-        :wrong_total(total) =>
-          "the greens and gaps add up to {total} s, but the cycle is {file.cycle} s"
-        :cycle_too_short => "the cycle is {file.cycle} s, but min_cycle is {cycles.shortest} s"
-        :cycle_too_long => "the cycle is {file.cycle} s, but max_cycle is {cycles.longest} s"
-      },
+      reason: "{name}: it has to be a list of whole seconds, from 0 to {max_seconds}",
     }
+  }
+
+  if greens.size != start.phase_count() {
+    needed = start.phase_count().with_noun("green", "greens")
+    fail InvalidStudy { reason: "{name}: it needs {needed}, but has {greens.size}" }
+  }
+
+  start.with_greens(greens) catch e {
+    fail InvalidStudy { reason: "{name}: {describe(e, phases, start.cycles)}" }
+  }
+}
+
+fn describe(fault: PlanError, phases: [PhaseEntry], cycles: Cycles) -> Text {
+  match fault {
+    :below_minimum(phase) => "the green of {phases[phase].name} is below its min_green"
+    :above_maximum(phase) => "the green of {phases[phase].name} is above its max_green"
+    :wrong_total(total) =>
+      "the greens and gaps add up to {total} s, but the cycle is {cycles.start} s"
+    :cycle_too_short(cycle) => "the cycle is {cycle} s, but min_cycle is {cycles.shortest} s"
+    :cycle_too_long(cycle) => "the cycle is {cycle} s, but max_cycle is {cycles.longest} s"
+    :cycle_off_step(cycle) =>
+      "the cycle is {cycle} s, but has to differ from {cycles.start} s by a multiple of cycle_step"
   }
 }
 

@@ -1,4 +1,4 @@
-import ./samples { fixed_plan, range_json, study_json }
+import ./samples { also_trying, fixed_plan, range_json, study_json }
 
 // Returns why the sample study is invalid after this edit.
 fn reason_after(from: Str, to: Str, source: Str = study_json) -> Text {
@@ -118,6 +118,48 @@ test "a range that can't be searched is refused, by the name of its field" {
   expect reason_after(`"phases"`, "\"cycle_step\": {each(0, -1)}, \"phases\"")
     .contains("cycle_step")
   expect reason_after(`"phases"`, `"min_cycle": 60, "max_cycle": 60, "phases"`) == "it's valid"
+}
+
+test "the user's own plans keep their order and repeats, and each has the cycle that it fills" {
+  study = Study.parse(also_trying(range_json, "[[40, 15, 10], [12, 7, 6], [40, 15, 10]]"))
+  expect study.also_try.map(own => own.label())
+    == ["40/15/10 (cycle 80)", "12/7/6 (cycle 40)", "40/15/10 (cycle 80)"]
+}
+
+test "an empty also_try is the same as none" {
+  expect Study.parse(also_trying(study_json, "[]")) == Study.parse(study_json)
+}
+
+test "the first of the user's plans that's wrong is named by its place, with the reason" {
+  limited = range_json
+    .replace(`"gap": 4`, `"max_green": 20, "gap": 4`)
+    .replace(`"min_cycle"`, `"cycle_step": 5, "min_cycle"`)
+  not_seconds = "it has to be a list of whole seconds, from 0 to 86400"
+  (entry, reason) = each(
+    ("[]", "it needs 3 greens, but has 0"),
+    ("[20, 25]", "it needs 3 greens, but has 2"),
+    ("[20, 15, 10, 0]", "it needs 3 greens, but has 4"),
+    ("[25, 15, 5]", "the green of Walk is below its min_green"),
+    ("[14, 21, 10]", "the green of Side is above its max_green"),
+    ("[7, 7, 6]", "the cycle is 35 s, but min_cycle is 40 s"),
+    ("[45, 15, 10]", "the cycle is 85 s, but max_cycle is 80 s"),
+    ("[86400, 15, 86400]", "the cycle is 172830 s, but max_cycle is 80 s"),
+    ("[19, 15, 10]", "the cycle is 59 s, but has to differ from 60 s by a multiple of cycle_step"),
+    ("[40, 15, -10]", not_seconds),
+    ("[20.5, 14.5, 10]", not_seconds),
+    ("[99999999999999999999, 15, 10]", not_seconds),
+    ("20", not_seconds),
+    ("null", not_seconds),
+  )
+
+  source = also_trying(limited, "[[25, 15, 10], SECOND, [-1]]")
+  expect reason_after("SECOND", entry, source) == "also_try plan 2: {reason}"
+}
+
+test "without a range, the user's plans have to fill the one cycle" {
+  (walk, total) = each((9, 59), (11, 61))
+  expect reason_after("WALK", "{walk}", also_trying(study_json, "[[20, 15, WALK]]"))
+    == "also_try plan 1: the greens and gaps add up to {total} s, but the cycle is 60 s"
 }
 
 test "a dialogue that couldn't work is refused" {
