@@ -1,8 +1,8 @@
 // Runs the search against the model, in one session for as long as that lasts.
 import ./history { Budget, History, Trial }
-import ./plan { is_same_junction }
+import ./plan { Plan, is_same_junction }
 import ./pty { Launch }
-import ./search { Search }
+import ./search { Proposal, Search }
 import ./session { Session }
 import ./study { Study }
 
@@ -12,12 +12,23 @@ pub data Exploration { history: History, ending: Ending }
 // The model didn't get through its first trial, which usually means that the dialogue is wrong.
 pub data FalseStart { reason: Text }
 
+// Whose plan is tried next: the user's or the search's.
+type Turn = own(Plan) | proposed(Proposal)
+
+fn Turn.plan(self) -> Plan {
+  match self {
+    :own(plan) => plan
+    :proposed(proposal) => proposal.plan
+  }
+}
+
 pub fn explore(
   study: Study,
   launch: Launch,
   budget: Budget,
   on_trial: fn(Int, Trial),
 ) -> Exploration {
+  proved require every own in study.also_try { is_same_junction(own, study.start) }
   claim before Session.try_plan(_, plan) { is_same_junction(plan, study.start) }
   claim if succeeds { result.history.start == study.start }
 
@@ -59,8 +70,15 @@ pub fn explore(
   on_trial(1, first)
   _ = history.record(first)
 
+  var own_done: Size = 0
   while history.can_afford_trial() {
-    proposal = search.propose(history) else break
+    // The user's own plans come before the search's. Their list may repeat one, or have the start.
+    while study.also_try.get(own_done) is some(own) and history.has_tried(own) { own_done += 1 }
+    turn: Turn = match study.also_try.get(own_done) {
+      some(own) => :own(own)
+      none => :proposed(search.propose(history) else break)
+    }
+
     if not session.is_ready {
       // The old copy goes first, since a license or a lock may allow only one.
       session.close()
@@ -69,9 +87,11 @@ pub fn explore(
       }
     }
 
-    trial = Trial { plan: proposal.plan, outcome: session.try_plan(proposal.plan) }
+    plan = turn.plan()
+    trial = Trial { plan, outcome: session.try_plan(plan) }
     on_trial(history.trials.size + 1, trial)
-    search.learn(proposal, history.record(trial))
+    has_joined = history.record(trial)
+    if turn is :proposed(proposal) { search.learn(proposal, has_joined) }
   }
 
   session.close()

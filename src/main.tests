@@ -3,7 +3,7 @@ import server/scenarios { CommandResult, read_file, run_command, write_file }
 import ./fake_model {
   CycleHabits, FakeLab, Heading, Lab, Objection, Prompts, Run, figures_for, run_model,
 }
-import ./samples { range_json, study_json }
+import ./samples { also_trying, range_json, study_json }
 
 with Lab = FakeLab {}
 
@@ -152,9 +152,23 @@ fn set_up(junction: Junction, fields: Str = "") {
   Lab.loads = junction.map(phase => phase.loaded)
 }
 
+// Reads the plan that's the third word of a line.
+fn greens_in(line: Str) -> List<Int> {
+  (line.words().get(2) else "").split('/').filter_map(word => word.to_int())
+}
+
 // Judges a run of the driver by the model's own log. If the study has a range, `range` has the
-// cycles that it allows.
-fn expect_faithful(junction: Junction, budget: Int, range: List<Int>? = none) {
+// cycles that it allows. Any plans in `own` are added to it first, as `also_try`.
+fn expect_faithful(
+  junction: Junction,
+  budget: Int,
+  range: List<Int>? = none,
+  own: List<List<Int>> = [],
+) {
+  if not own.is_empty() {
+    write_file("study", also_trying(read_file("study") else panic("it was set up"), "{own}"))
+  }
+
   result = run_command("-b {budget} -s study model")
   lost_time = junction.sum(phase => phase.gap)
   cycles: List<Int> = range else [cycle_of(junction)]
@@ -187,7 +201,7 @@ fn expect_faithful(junction: Junction, budget: Int, range: List<Int>? = none) {
   expect listed.size <= budget
   var runs = Lab.runs.reversed()
   for line in listed {
-    greens = (line.words().get(2) else "").split('/').filter_map(word => word.to_int())
+    greens = greens_in(line)
     is_too_long = Lab.with_cycle is some(habits) and greens.sum() + lost_time > habits.max_cycle
     if is_too_long or greens.any(green => green > Lab.max_green) {
       expect not line.contains("gave delay")
@@ -205,6 +219,13 @@ fn expect_faithful(junction: Junction, budget: Int, range: List<Int>? = none) {
   expect runs.is_empty()
     and result.exit_code == if Lab.runs.any(run => run.figures is not none) { 0 } else { 1 }
   expect_sound(rows)
+
+  // The search begins with the starting plan and then the user's, as far as the budget goes.
+  searched = result.stderr.cut_text("confirming").0.lines()
+  var due: List<List<Int>> = [junction.map(phase => phase.minimum + phase.spare)]
+  for greens in own { _ = due.push_unique(greens) }
+  expect searched.first_items(due.size).map(greens_in) == due.first_items(searched.size)
+  expect searched.size >= due.size or listed.size >= budget - 1
 }
 
 test "on any junction, the model runs the listed plans, whatever each refusal does to its greens" (
@@ -255,6 +276,27 @@ test "with checks_total, the order of typing gets no plan refused, whichever pla
     Lab.on_bad_plan = objection
     Lab.max_green = max_green
     expect_faithful(junction, budget)
+  })
+}
+
+type Picks = List<[u8; 5]> where it.size <= 6
+
+test "the user's plans come first, once each, whatever the model makes of them" (
+  junction: Junction,
+  own: Picks,
+  prompts: Prompts,
+  at_first: List<Objection>,
+  objection: Objection,
+  max_green: MaxGreen,
+  budget: SmallBudget,
+) with scenarios {
+  with_model(() => {
+    Lab.prompts = prompts
+    set_up(junction)
+    Lab.at_first = at_first
+    Lab.on_bad_plan = objection
+    Lab.max_green = max_green
+    expect_faithful(junction, budget, own: own.map(picks => some_plan(junction, picks)))
   })
 }
 
@@ -313,9 +355,14 @@ type CycleStep = Int where 1 <= it <= 5
 type CycleCommand = lacking | keeps_greens | alters_greens
 data Limits { below: Slack, above: Minimum, step: CycleStep, headroom: Slack }
 
+// Each green of a user's plan is so many cycle steps from the starting one, or else at its limit.
+type StepsAway = Int where -2 <= it <= 2
+type OwnPlans = List<[StepsAway; 5]> where it.size <= 6
+
 test "with a range, the model runs the listed cycles, and the order of typing gets none refused" (
   junction: Junction,
   limits: Limits,
+  own: OwnPlans,
   command: CycleCommand,
   checks_total: Bool,
   model_reach: Slack,
@@ -362,7 +409,16 @@ test "with a range, the model runs the listed cycles, and the order of typing ge
     Lab.max_green = max_green
 
     cycles = List.filled_by(longest - shortest + 1, extra => shortest + extra)
-    expect_faithful(junction, budget, cycles.filter(cycle => (cycle - start) % limits.step == 0))
+    allowed = cycles.filter(cycle => (cycle - start) % limits.step == 0)
+    var plans: List<List<Int>> = own.map(away => List.filled_by(junction.size, phase => {
+      (minimums[phase] + junction[phase].spare + away[phase] * limits.step).clamp(
+        minimums[phase],
+        maximum,
+      )
+    }))
+
+    plans.retain(greens => allowed.has(greens.sum() + junction.sum(phase => phase.gap)))
+    expect_faithful(junction, budget, allowed, plans)
     expect Lab.typed_greens.all(((_, green)) => green <= maximum)
   })
 }
@@ -461,6 +517,16 @@ test "a refused starting plan doesn't stop the search" with scenarios {
   })
 }
 
+test "the search goes on from a user's plan that beats the starting one" with scenarios {
+  with_model(() => {
+    poor_start =
+      study_json.replace(`"green": 20`, `"green": 28`).replace(`"green": 15`, `"green": 7`)
+    write_file("study", also_trying(poor_start, "[[19, 12, 14]]"))
+    expect run_command("-b 5 -s study model").exit_code == 0
+    expect Lab.runs[..3].map(run => label(run.greens)) == ["28/7/10", "19/12/14", "11/20/14"]
+  })
+}
+
 test "if the model can't be restarted, what was found is shown but not recommended" with scenarios {
   with_model(() => {
     Lab.on_bad_plan = :crashes
@@ -491,6 +557,12 @@ test "bad options and studies exit with 2, and don't start the model" with scena
     expect run_command("-s long model") == CommandResult {
       exit_code: 2,
       stderr: "dials: long: the greens and gaps add up to 60 s, but the cycle is 61 s\n",
+    }
+
+    write_file("own", also_trying(study_json, "[[21, 14, 10], [45]]"))
+    expect run_command("-s own model") == CommandResult {
+      exit_code: 2,
+      stderr: "dials: own: also_try plan 2: it needs 3 greens, but has 1\n",
     }
 
     expect run_command("-s absent model").exit_code == 2
