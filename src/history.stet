@@ -74,6 +74,11 @@ pub fn History.can_afford_trial(self) -> Bool { @budget_left() >= 2 }
 
 pub fn History.has_tried(self, plan: Plan) -> Bool { @tried.has(plan.greens) }
 
+// Returns none if the plan wasn't tried.
+pub fn History.outcome_of(self, plan: Plan) -> Outcome? {
+  @trials.first_where(trial => trial.plan == plan)?.outcome
+}
+
 // Returns whether the trial joined the front. Of two that tie, the earlier one stays.
 pub fn History.record(edit self, trial: Trial) -> Bool {
   proved require @can_afford_trial() and not @has_tried(trial.plan)

@@ -226,6 +226,16 @@ fn expect_faithful(
   for greens in own { _ = due.push_unique(greens) }
   expect searched.first_items(due.size).map(greens_in) == due.first_items(searched.size)
   expect searched.size >= due.size or listed.size >= budget - 1
+
+  // Each entry's line repeats that plan's trial, which was checked against the model's log above.
+  own_lines = own.map(greens => {
+    trial = searched.first_where(line => greens_in(line) == greens)
+    if trial?.cut_text(": ") is some((_, some(answer))) { return "Your plan {answer}." }
+    cycle = if range is none { "" } else { " (cycle {greens.sum() + lost_time})" }
+    "Your plan {label(greens)}{cycle} wasn't tried."
+  })
+
+  expect result.stdout.cut_text("\n\n").0.lines()[3..].join("\n") == own_lines.join("\n")
 }
 
 test "on any junction, the model runs the listed plans, whatever each refusal does to its greens" (
@@ -514,6 +524,44 @@ test "a refused starting plan doesn't stop the search" with scenarios {
 
     refused = run_command("-b 2 -s study model")
     expect refused.exit_code == 1 and refused.stdout.ends_with("No plan can be recommended.\n")
+  })
+}
+
+test "each of the user's entries has a line, even if it's a repeat or beyond the budget"
+    with scenarios {
+  with_model(() => {
+    plans = "[[20, 15, 10], [7, 15, 23], [28, 7, 10], [16, 15, 14], [21, 14, 10], [7, 15, 23]]"
+    write_file("study", also_trying(study_json, plans))
+    stdout = """
+      Tried 4 plans (1 refused, 0 unanswered), and 2 again to confirm.
+      The search stopped because the budget was spent.
+      The starting plan 20/15/10 gave delay 433 and wait 50.
+      Your plan 20/15/10 gave delay 433 and wait 50.
+      Your plan 7/15/23 was refused: *** NO.
+      Your plan 28/7/10 gave delay 499 and wait 50.
+      Your plan 16/15/14 gave delay 508 and wait 46.
+      Your plan 21/14/10 wasn't tried.
+      Your plan 7/15/23 was refused: *** NO.
+
+      Recommended greens in seconds, each confirmed in a fresh session:
+      Main  Side  Walk  Vehicle delay  Pedestrian wait
+        20    15    10            433               50
+        16    15    14            508               46
+
+      """
+    expect run_command("-q -b 7 -s study model") == CommandResult { stdout, stderr: unchecked }
+  })
+}
+
+test "a user's plan is withheld like any other, and its line keeps its trial's answer"
+    with scenarios {
+  with_model(() => {
+    Lab.delay_per_run = 1
+    write_file("study", also_trying(study_json, "[[16, 15, 14]]"))
+    result = run_command("-b 4 -s study model")
+    expect result.exit_code == 1
+    expect result.stdout.contains("Your plan 16/15/14 gave delay 509 and wait 46.\n")
+    expect result.stdout.contains("Withheld:\n16/15/14 gave delay 509 and wait 46, but")
   })
 }
 

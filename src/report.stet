@@ -3,12 +3,16 @@ import unicode
 import ./confirm { Verdict, Withheld }
 import ./explore { Exploration }
 import ./history { Figure, Outcome, Score, Tradeoff, Trial }
+import ./plan { Plan }
 import ./study { Study }
 
 pub fn results(study: Study, exploration: Exploration, verdict: Verdict) -> Text {
   history = exploration.history
   var text = "{summary(exploration)}\n"
-  text.add("The starting plan {study.start.label()} {outcome_text(history.trials[0].outcome)}.\n\n")
+  text.add("The starting plan {study.start.label()} {outcome_text(history.trials[0].outcome)}.\n")
+  for own in study.also_try { text.add("{own_plan_line(own, history.outcome_of(own))}\n") }
+
+  text.add("\n")
   if verdict.recommended.is_empty() {
     text.add("No plan can be recommended.\n")
   } else {
@@ -35,6 +39,11 @@ fn summary(exploration: Exploration) -> Text {
     Tried {history.trials.size.with_noun("plan", "plans")} ({refused} refused, {unanswered} unanswered), and {history.front.size} again to confirm.
     The search stopped because {ending}.
     """
+}
+
+fn own_plan_line(plan: Plan, answer: Outcome?) -> Text {
+  outcome = answer else return "Your plan {plan.label()} wasn't tried."
+  "Your plan {plan.label()} {outcome_text(outcome)}."
 }
 
 fn table_of(study: Study, tradeoffs: [Tradeoff]) -> Text {

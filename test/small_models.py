@@ -8,7 +8,7 @@ from pathlib import Path
 TWO_PHASES = [("Main", 12, 10), ("Walk", 8, 7)]  # Each has a name, a green, a minimum and perhaps a maximum.
 
 
-def dials(options, model, phases=TWO_PHASES, limits={}, **dialogue):
+def dials(options, model, phases=TWO_PHASES, limits={}, also_try=None, **dialogue):
     study = {
         "cycle": sum(green + 5 for _, green, *_ in phases),
         **limits,
@@ -23,6 +23,8 @@ def dials(options, model, phases=TWO_PHASES, limits={}, **dialogue):
             **dialogue,
         },
     }
+    if also_try is not None:
+        study["also_try"] = also_try
     Path("study.json").write_text(json.dumps(study))
     Path("model.sh").write_text(model)
     command = [os.environ["PROGRAM"], "-s", "study.json", *options.split(), "sh", "model.sh"]
@@ -186,9 +188,9 @@ Main  Walk  Vehicle delay  Pedestrian wait
 expect_error(dials("-b 40", FIXED_CYCLE, [("Main", 9, 10), ("Walk", 11, 7)]), 2, "the green of Main is below its min_green")
 
 
-def around_28(model, min_cycle=27, **dialogue):
+def around_28(model, min_cycle=27, **fields):
     limits = {"min_cycle": min_cycle, "max_cycle": 29}
-    return dials("-b 40", model, [("Main", 11, 10), ("Walk", 7, 7)], limits, **dialogue)
+    return dials("-b 40", model, [("Main", 11, 10), ("Walk", 7, 7)], limits, **fields)
 
 
 TYPES_CYCLE = {"set_cycle": [{"type": "CYCLE {seconds}"}], "cycle_used": "CYCLE TIME #"}
@@ -228,25 +230,30 @@ Cycle  Main  Walk  Vehicle delay  Pedestrian wait
 """)
 assert "cycle_used" not in run.stderr, run
 
+
 # It loads a longer cycle and checks its total at each value. A new cycle may alter its last green.
-for alters, then in [(False, ":"), (True, "g2=$((c - 10 - g1))")]:
-    model = cycle_model(
+def checking_model(then):
+    return cycle_model(
         f'if [ $((g1 + g2 + 10)) -gt $a ]; then echo "ERROR OVER CYCLE"; else c=$a; {then}; fi',
         loads="c=40 g1=18 g2=12",
         set_green=r"""eval "old=\$g$a"
          if [ $((g1 + g2 - old + b + 10)) -gt $c ]; then echo "ERROR OVER CYCLE"; else eval "g$a=$b"; fi""",
     )
+
+
+for alters, then in [(False, ":"), (True, "g2=$((c - 10 - g1))")]:
+    model = checking_model(then)
     expect_results(around_28(model, checks_total=True, cycle_alters_greens=alters, **TYPES_CYCLE), ALL_SIX_TRIED)
 
 # It refuses a short cycle, and goes back to the plan that it loaded.
-model = cycle_model('if [ $a -lt 28 ]; then echo "ERROR CYCLE TOO SHORT"; c=30 g1=12 g2=8; else c=$a; fi')
-run = around_28(model, **TYPES_CYCLE)
+REFUSES_SHORT_CYCLE = cycle_model('if [ $a -lt 28 ]; then echo "ERROR CYCLE TOO SHORT"; c=30 g1=12 g2=8; else c=$a; fi')
+run = around_28(REFUSES_SHORT_CYCLE, **TYPES_CYCLE)
 expect_results(run, ALL_SIX_TRIED.replace("0 refused", "1 refused"))
 assert "10/7 (cycle 27) was refused: ERROR CYCLE TOO SHORT" in run.stderr, run
 
 # It shortens a long cycle without saying so.
-model = cycle_model("c=$a; if [ $c -gt 28 ]; then c=28; fi", before_run=":")
-expect_results(around_28(model, **TYPES_CYCLE), """\
+SHORTENS_CYCLE = cycle_model("c=$a; if [ $c -gt 28 ]; then c=28; fi", before_run=":")
+THREE_UNANSWERED = """\
 Tried 6 plans (0 refused, 3 unanswered), and 3 again to confirm.
 The search stopped because it had no untried move left.
 The starting plan 11/7 (cycle 28) gave delay 54 and wait 28.
@@ -256,4 +263,81 @@ Cycle  Main  Walk  Vehicle delay  Pedestrian wait
    28    11     7             54               28
    27    10     7             57               26
    28    10     8             58               24
+"""
+expect_results(around_28(SHORTENS_CYCLE, **TYPES_CYCLE), THREE_UNANSWERED)
+
+
+def with_own_plans(results, *answers):
+    return results.replace("\n\n", "".join(f"\nYour plan {answer}." for answer in answers) + "\n\n", 1)
+
+
+# The user's own plans are tried first, and each has a line in the results.
+expect_error(dials("-b 40", FIXED_CYCLE, also_try=[[10, 10], [12, 9]]), 2, "also_try plan 2")
+expect_results(around_28(cycle_model("c=$a"), also_try=[], **TYPES_CYCLE), ALL_SIX_TRIED)
+run = dials("-b 40", FIXED_CYCLE, also_try=[[10, 10], [13, 7]])
+expect_results(run, """\
+Tried 4 plans (0 refused, 0 unanswered), and 4 again to confirm.
+The search stopped because it had no untried move left.
+The starting plan 12/8 gave delay 52 and wait 28.
+Your plan 10/10 gave delay 60 and wait 20.
+Your plan 13/7 gave delay 48 and wait 32.
+
+Recommended greens in seconds, each confirmed in a fresh session:
+Main  Walk  Vehicle delay  Pedestrian wait
+  13     7             48               32
+  12     8             52               28
+  11     9             56               24
+  10    10             60               20
 """)
+assert "trial 3: 13/7 gave delay 48 and wait 32" in run.stderr, run
+
+# They may have other cycles, which the model may check, refuse or alter.
+gave_59 = "10/9 (cycle 29) gave delay 59 and wait 22"
+gave_57 = "10/7 (cycle 27) gave delay 57 and wait 26"
+run = around_28(checking_model(":"), also_try=[[10, 9], [10, 7]], checks_total=True, **TYPES_CYCLE)
+expect_results(run, with_own_plans(ALL_SIX_TRIED, gave_59, gave_57))
+assert f"trial 3: {gave_57}" in run.stderr, run
+
+refused = "10/7 (cycle 27) was refused: ERROR CYCLE TOO SHORT"
+run = around_28(REFUSES_SHORT_CYCLE, also_try=[[10, 7], [10, 9]], **TYPES_CYCLE)
+expect_results(run, with_own_plans(ALL_SIX_TRIED.replace("0 refused", "1 refused"), refused, gave_59))
+assert f"trial 3: {gave_59}" in run.stderr, run
+
+unanswered = "10/9 (cycle 29) got no answer: the model used a cycle of 28 s, and not 29 s"
+run = around_28(SHORTENS_CYCLE, also_try=[[10, 9]], **TYPES_CYCLE)
+expect_results(run, with_own_plans(THREE_UNANSWERED, unanswered))
+assert f"trial 2: {unanswered}" in run.stderr, run
+
+# The user's plan ties with one of the search's, and came first.
+model = cycle_model("c=$a", before_run='if [ $g1 != 12 ]; then echo "DELAY 50"; echo "WAIT 20"; continue; fi')
+run = dials("-b 40", model, [("Main", 12, 10, 12), ("Walk", 8, 7)], also_try=[[10, 10]])
+expect_results(run, """\
+Tried 3 plans (0 refused, 0 unanswered), and 1 again to confirm.
+The search stopped because it had no untried move left.
+The starting plan 12/8 gave delay 52 and wait 28.
+Your plan 10/10 gave delay 50 and wait 20.
+
+Recommended greens in seconds, each confirmed in a fresh session:
+Main  Walk  Vehicle delay  Pedestrian wait
+  10    10             50               20
+""")
+assert "trial 2: 10/10" in run.stderr, run
+
+# It only starts once, and has to be restarted after the first of the user's plans.
+model = 'if [ -e used ]; then echo "NO LICENSE"; exit 1; fi; : > used' + cycle_model(
+    "c=$a", before_run='if [ $g1 != 12 ]; then echo "ERROR OVER CAPACITY"; printf "RETRY? "; read a; continue; fi')
+run = dials("-b 40", model, also_try=[[10, 10], [13, 7]], after_refusal=["RETRY?"])
+no_license = 'the model ended before the prompt "OK>", and last printed "NO LICENSE"'
+assert (run.returncode, run.stdout) == (1, f"""\
+Tried 2 plans (1 refused, 0 unanswered), and 1 again to confirm.
+The search stopped because the model couldn't be restarted: {no_license}.
+The starting plan 12/8 gave delay 52 and wait 28.
+Your plan 10/10 was refused: ERROR OVER CAPACITY.
+Your plan 13/7 wasn't tried.
+
+No plan can be recommended.
+
+Withheld:
+12/8 gave delay 52 and wait 28, but in a fresh session it got no answer: {no_license}
+"""), run
+assert "trial 2: 10/10" in run.stderr, run
