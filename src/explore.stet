@@ -1,4 +1,5 @@
 // Runs the search against the model, in one session for as long as that lasts.
+import exec
 import ./history { Budget, History, Trial }
 import ./plan { Plan, is_same_junction }
 import ./pty { Launch }
@@ -20,6 +21,11 @@ fn Turn.plan(self) -> Plan {
     :own(plan) => plan
     :proposed(proposal) => proposal.plan
   }
+}
+
+// For claims: the model has been given these greens.
+spec fn was_tried(plan: Plan) -> Bool {
+  any Session.try_plan(_, tried) returned _ { tried.greens == plan.greens }
 }
 
 pub fn explore(
@@ -59,6 +65,22 @@ pub fn explore(
     every Session.try_plan(_, earlier) returned _ { earlier.greens != plan.greens }
   }
 
+  // The starting plan comes first, then the user's in their order, and only then any other.
+  claim before Session.try_plan(_, plan) { plan == study.start or was_tried(study.start) }
+  claim before Session.try_plan(_, plan) {
+    plan == study.start or every place, own in study.also_try {
+      was_tried(own) or any earlier in 0..=place { study.also_try[earlier] == plan }
+    }
+  }
+
+  // One of the user's plans is only left out for lack of budget or of a model.
+  claim if succeeds and result.history.budget_left() >= 2 and result.ending is not :model_lost(_) {
+    every own in study.also_try { was_tried(own) }
+  }
+
+  // main's claim that the model is stopped can't be proved without this one.
+  claim after exec.start returned :started(_) { exec.stop returned _ }
+
   var session = Session.open(study, launch) catch e { fail FalseStart { reason: e.reason } }
   first = Trial { plan: study.start, outcome: session.try_plan(study.start) }
   if first.outcome is :unanswered(reason) {
@@ -72,8 +94,17 @@ pub fn explore(
 
   var own_done: Size = 0
   while history.can_afford_trial() {
+    invariant own_done <= study.also_try.size
+    invariant every place in 0..own_done { history.has_tried(study.also_try[place]) }
+
     // The user's own plans come before the search's. Their list may repeat one, or have the start.
-    while study.also_try.get(own_done) is some(own) and history.has_tried(own) { own_done += 1 }
+    while study.also_try.get(own_done) is some(own) and history.has_tried(own) {
+      invariant own_done <= study.also_try.size
+      invariant every place in 0..own_done { history.has_tried(study.also_try[place]) }
+
+      own_done += 1
+    }
+
     turn: Turn = match study.also_try.get(own_done) {
       some(own) => :own(own)
       none => :proposed(search.propose(history) else break)

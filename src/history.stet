@@ -58,8 +58,11 @@ pub type History {
       }
     }
   }
-  // No greens are tried twice.
+  // `tried` has just the trials' greens, and none are tried twice.
   claim every trial in @trials { @tried.has(trial.plan.greens) }
+  claim every greens in @tried {
+    any trial in @trials { trial.plan.greens == greens }
+  }
   claim every i in 0..@trials.size {
     every j in 0..i { @trials[i].plan.greens != @trials[j].plan.greens }
   }
@@ -76,6 +79,11 @@ pub fn History.has_tried(self, plan: Plan) -> Bool { @tried.has(plan.greens) }
 
 // Returns none if the plan wasn't tried.
 pub fn History.outcome_of(self, plan: Plan) -> Outcome? {
+  claim (result is none) == every trial in @trials { trial.plan != plan }
+  claim if result is some(outcome) {
+    any trial in @trials { trial.plan == plan and trial.outcome == outcome }
+  }
+
   @trials.first_where(trial => trial.plan == plan)?.outcome
 }
 

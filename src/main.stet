@@ -73,6 +73,12 @@ claim before report.trial_line(_, trial) {
     }
 }
 
+// So is any answer beside one of the user's own plans.
+claim before report.own_plan_line(own, answer) {
+  answer is none
+    or any Session.try_plan(_, plan) returned outcome { plan == own and answer == outcome }
+}
+
 // Each copy of the model is stopped before the next is started. main claims that the last one is.
 claim before exec.start {
   after exec.start returned :started(_) { exec.stop returned _ }

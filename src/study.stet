@@ -87,6 +87,15 @@ pub fn Study.parse(source: [u8]) -> Study {
     every own in result.also_try { is_same_junction(own, result.start) }
   }
 
+  // The user's plans are the file's entries, in the same order.
+  claim if succeeds {
+    any json.decode_strict<StudyFile> returned file {
+      result.also_try.size == file.also_try.size and every index, own in result.also_try {
+        file.also_try[index].decode<List<Seconds>>() returns own.greens
+      }
+    }
+  }
+
   file = json.decode_strict<StudyFile>(source) catch e { fail InvalidStudy { reason: "{e}" } }
   if file.phases.is_empty() { fail InvalidStudy { reason: "there are no phases" } }
 
@@ -109,6 +118,11 @@ pub fn Study.parse(source: [u8]) -> Study {
 
   var also_try = List<Plan>()
   for index, entry in file.also_try {
+    invariant also_try.size == index
+    invariant every earlier, own in also_try {
+      file.also_try[earlier].decode<List<Seconds>>() returns own.greens
+    }
+
     also_try.push(own_plan(entry, index + 1, start, file.phases))
   }
 
@@ -149,6 +163,9 @@ fn starting_plan(file: StudyFile) -> Plan {
 
 // Reads one entry of `also_try`. Its place counts from 1.
 fn own_plan(entry: json.RawJson, place: Int, start: Plan, phases: [PhaseEntry]) -> Plan {
+  claim if succeeds { entry.decode<List<Seconds>>() returns result.greens }
+  claim if succeeds { is_same_junction(result, start) }
+
   name = "also_try plan {place}"
   greens = entry.decode<List<Seconds>>() catch _ {
     fail InvalidStudy {
