@@ -57,6 +57,14 @@ To search the cycle too, as [demo/high_street_cycles.json](demo/high_street_cycl
 
 **Figures that are counted per cycle can't be compared across cycles.** A short cycle has fewer arrivals, so its total delay or its count of people waiting would look better even if everyone waited longer. With a range, use figures per vehicle, per person or per hour. `dials` can't tell which kind it's given.
 
+To see how plans of your own do, list them in `also_try`, beside `phases`. Each is a list of greens in the phases' order, and its cycle is those greens plus the gaps. If one has the wrong number of greens or breaks the study's limits, `dials` exits with 2 before starting the model, and names the first by its place, as `also_try plan 2`. They're tried straight after the starting plan, in your order, and count against the budget. They compete with the other plans, and the search goes on from any that's among the best. Each entry has a line in the results. With `"also_try": [[30, 10, 16, 6], [19, 6, 11, 6]]`, the demo's second study gives:
+
+    The starting plan 38/12/20/8 (cycle 100) gave delay 29.4 and wait 39.94.
+    Your plan 30/10/16/6 (cycle 84) gave delay 27.06 and wait 34.21.
+    Your plan 19/6/11/6 (cycle 64) gave delay 27.99 and wait 25.28.
+
+A line may instead say that the plan was refused or got no answer, which doesn't by itself change the exit code. It says `wasn't tried` if the budget ran out first, or the model couldn't be restarted. Like the starting plan's, these figures come from the search, and are only confirmed in a fresh session if the plan is among the best.
+
 The `dialogue` has these fields, of which those in brackets may be left out:
 
 | Field | Meaning |
@@ -97,6 +105,7 @@ Proved:
 - Every plan that's tried or recommended has a cycle that the study file allows, which without `set_cycle` is the starting one. Its greens and the file's gaps add up exactly to that cycle, and each green is within its minimum and maximum. A shift between phases changes two greens and nothing else.
 - No trial of any cycle, in the search or among the confirmations, beats a recommended plan by doing better on one measure and no worse on the other.
 - The search's record has every one of its trials, each answer beside its own plan, and nothing else. The figures or the refusal that's passed on to be listed with a plan came from a trial of that plan.
+- The plans in `also_try` are tried straight after the starting plan, in the file's order, before any other. One is only left out if the budget can't pay for it and a confirmation, or the model is lost. Any answer that's passed on to be printed beside one came from a trial of that very plan.
 - The search's best plans leave nothing out: each accepted trial is matched or beaten by one of them. If they all repeat their figures, they're all recommended.
 - A plan is only recommended if it gave exactly the same figures in a new session that ran no other trial.
 - The trials, counting confirmations, never exceed the budget, and each types the `run` steps at most once.
@@ -112,7 +121,8 @@ Where the proofs stop:
 - They take the study's word for what its steps do. If `opening`, `set_green` or `set_cycle` also runs the model, that isn't counted.
 
 Only tested:
-- Decoding the study, filling in and typing its steps, reading figures and refusals from replies, and printing the results. These are compared with a model's own log, on generated junctions of three to five phases. The models refuse a plan or a single green, and then keep, roll back, reload or scramble their greens, or ask a question that may look like their prompt. Others check their total at each green, starting from any plan, or pause after a line that has a prompt in it, or crash, hang, flood the terminal or remember earlier runs. With generated ranges, they also refuse cycles, load or go back to other ones, and alter their greens at each. Figures are also read from generated rows of whole numbers and decimals whose columns run together.
+- Decoding the study, filling in and typing its steps, reading figures and refusals from replies, and printing the results. These are compared with a model's own log, on generated junctions of three to five phases. The models refuse a plan or a single green, and then keep, roll back, reload or scramble their greens, or ask a question that may look like their prompt. Others check their total at each green, starting from any plan, or pause after a line that has a prompt in it, or crash, hang, flood the terminal or remember earlier runs. With generated ranges, they also refuse cycles, load or go back to other ones, and alter their greens at each. Generated `also_try` lists, with repeats, check that each entry gets its own line. Figures are also read from generated rows of whole numbers and decimals whose columns run together.
+- That a wrong `also_try` plan is named by its place, with the reason, and that the search goes on from a good one.
 - That stopping a model leaves none of its processes running, and that none is left if the driver is interrupted or killed.
 - That the search only stops for lack of moves once it has tried, from each best plan, every one-second shift and the next allowed cycle each way, with each phase bearing the difference or with several sharing it. This is compared with a list of all the plans of small generated junctions.
 - How good the plans are. The search is a heuristic, and needn't find the best plans that exist. On a test junction of four phases it does with a budget of a few thousand, and covers nine tenths as much of the tradeoff with 150. The demo's second study gets a plan with delay below 28 and wait below 30.
