@@ -101,28 +101,37 @@ These can still be misread without warning:
 ## What's proved, and what's tested
 A trial here is one plan put to the model, along with its answer as the driver read it.
 
-Proved:
-- Every plan that's tried or recommended has a cycle that the study file allows, which without `set_cycle` is the starting one. Its greens and the file's gaps add up exactly to that cycle, and each green is within its minimum and maximum. A shift between phases changes two greens and nothing else.
-- No trial of any cycle, in the search or among the confirmations, beats a recommended plan by doing better on one measure and no worse on the other.
-- The search's record has every one of its trials, each answer beside its own plan, and nothing else. The figures or the refusal that's passed on to be listed with a plan came from a trial of that plan.
-- The plans in `also_try` are tried straight after the starting plan, in the file's order, before any other. One is only left out if the budget can't pay for it and a confirmation, or the model is lost. Any answer that's passed on to be printed beside one came from a trial of that very plan.
-- The search's best plans leave nothing out: each accepted trial is matched or beaten by one of them. If they all repeat their figures, they're all recommended.
-- A plan is only recommended if it gave exactly the same figures in a new session that ran no other trial.
+Proved, about the plans:
+- Every plan that's tried or recommended has a cycle that the study file allows, which without `set_cycle` is the starting one. Its greens and the file's gaps add up exactly to that cycle, and each green is within its minimum and maximum.
+- A shift between phases changes two greens and nothing else.
+- The search never tries the same greens twice, so it never goes back to a refused plan.
 - The trials, counting confirmations, never exceed the budget, and each types the `run` steps at most once.
-- The search never gives the model the same greens twice, so it never goes back to a refused plan.
-- The `run` steps are only typed once the model has taken all of that plan's greens, and its cycle if `set_cycle` has steps, in this session and since its last refusal. With `cycle_alters_greens`, it has taken the greens since the cycle. After an accepted plan, the cycle isn't retyped unless it changes, and no green is unless it changes or a new cycle alters it.
-- No green is typed outside its minimum and maximum. With `checks_total`, each one that's typed either is that minimum, which can't raise the total of a plan that keeps the minimums, or is typed when the model's cycle and all of its greens are known, and leaves them within that cycle. If no cycle is ever typed, the study's longest stands for it. With `checks_total`, too, a cycle is only typed when the greens are known and fit it.
+- The plans in `also_try` are tried straight after the starting plan, in your order, with repeats skipped. One is only left out if the budget can't pay for it and a confirmation, or the model can't be restarted.
+
+Proved, about the results:
+- A plan is only recommended if it gave exactly the same figures in a new session that ran no other trial.
+- No trial of any cycle, in the search or among the confirmations, beats a recommended plan by doing better on one measure and no worse on the other.
+- No trial of the search is lost or filed under another plan. Each one that gave figures is matched or beaten by one of the search's best plans. If those all repeat their figures, they're all recommended.
+- The figures or the refusal beside a plan came from a trial of that very plan. This is proved for the recommendations, the "Your plan" lines and the list of trials, up to the point of printing them. The printing, the starting plan's line and the withheld plans' lines are only tested.
+
+Proved, about operating the model:
+- The `run` steps are only typed once the model has taken all of that plan's greens, and its cycle if `set_cycle` has steps, in this session and since its last refusal. With `cycle_alters_greens`, it has taken the greens since the cycle.
+- After an accepted plan, only the values that change are retyped, except that with `cycle_alters_greens` every green follows a new cycle.
+- No green is typed outside its minimum and maximum.
+- With `checks_total`, a green above its minimum is only typed when the model's cycle and greens are all known, and will still fit. A cycle is only typed when the greens are known and fit it. If the study types no cycle, the greens are held to the longest that it allows.
 - The driver stops each copy of the model before it starts the next, and before it exits normally.
 
 Where the proofs stop:
 - They rely on the driver's reading of each reply, which is only tested. If it misses a refusal, or takes a question or part of a report for the prompt, the model may run the wrong greens. If it misreads a figure, the confirmation will misread it in the same way.
-- They assume that a model keeps a green or a cycle that it took without refusing, until that's retyped or it next refuses something or breaks down, except as `cycle_alters_greens` says. If no cycle is typed, they assume that it has the plan's. One that silently alters a value, or resets them after a run that it accepted, is only caught if the study has `green_used` and `cycle_used`, which are checked at run time on every report. A confirmation catches the reset too, but only for a plan that would have been recommended.
-- They say what may be run and recommended, and not that anything is. That a working model gets recommendations is tested.
+- They assume that the model keeps each green and cycle that it takes, until that's retyped or the model refuses something or breaks down, except as `cycle_alters_greens` says. If no cycle is typed, they assume that it has the plan's. A model that silently alters a value, or resets them after a run, is only caught if the study has `green_used` and `cycle_used`, which are checked on every report. A confirmation catches the reset too, but only for a plan that would have been recommended.
+- Only the best plans are confirmed. If the model carries something over from one run to the next, such as its queues, any other plan's figures can be wrong without warning, including those on a "Your plan" line.
+- A trial includes all that's typed on the way to its plan. So a refusal may be of one of those values, such as a `min_green` with `checks_total`, and not of the plan itself.
+- They don't promise that any plan is recommended. That a working model gets recommendations is tested.
 - They take the study's word for what its steps do. If `opening`, `set_green` or `set_cycle` also runs the model, that isn't counted.
 
 Only tested:
 - Decoding the study, filling in and typing its steps, reading figures and refusals from replies, and printing the results. These are compared with a model's own log, on generated junctions of three to five phases. The models refuse a plan or a single green, and then keep, roll back, reload or scramble their greens, or ask a question that may look like their prompt. Others check their total at each green, starting from any plan, or pause after a line that has a prompt in it, or crash, hang, flood the terminal or remember earlier runs. With generated ranges, they also refuse cycles, load or go back to other ones, and alter their greens at each. Generated `also_try` lists, with repeats, check that each entry gets its own line. Figures are also read from generated rows of whole numbers and decimals whose columns run together.
-- That a wrong `also_try` plan is named by its place, with the reason, and that the search goes on from a good one.
+- That a wrong `also_try` plan is named by its place, with the reason, that one which was tried is never shown as `wasn't tried`, and that the search goes on from a good one.
 - That stopping a model leaves none of its processes running, and that none is left if the driver is interrupted or killed.
 - That the search only stops for lack of moves once it has tried, from each best plan, every one-second shift and the next allowed cycle each way, with each phase bearing the difference or with several sharing it. This is compared with a list of all the plans of small generated junctions.
 - How good the plans are. The search is a heuristic, and needn't find the best plans that exist. On a test junction of four phases it does with a budget of a few thousand, and covers nine tenths as much of the tradeoff with 150. The demo's second study gets a plan with delay below 28 and wait below 30.
