@@ -128,6 +128,13 @@ test "a printed figure reads back exactly, however it's set off from its label" 
   }
 }
 
+test "a dot that leads up to a figure isn't its decimal point" {
+  expect total("DELAY.....103", ["DELAY.....#"]) == 103
+  expect total("DELAY......97", ["DELAY.....#"]) == 97
+  expect total("DELAY .97", ["DELAY #"]) == 0.97
+  expect total("DELAY..... .97", ["DELAY..... #"]) == 0.97
+}
+
 test "a time is one word, and neither part of it is a figure" {
   expect total("ARM 1 08:30 12", ["ARM 1 {each("*", "08:30")} #"]) == 12
   expect total("ARM 1 DELAY 1:30 S", [each("ARM 1 DELAY #", "DELAY * #", "# S")]) fails :missing(_)

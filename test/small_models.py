@@ -341,3 +341,31 @@ Withheld:
 12/8 gave delay 52 and wait 28, but in a fresh session it got no answer: {no_license}
 """), run
 assert "trial 2: 10/10" in run.stderr, run
+
+
+def printing(delay='echo "DELAY $d"', wait='echo "WAIT $w"'):
+    return f"""
+while printf 'OK> '; read cmd a b; do
+  case $cmd in
+    SET) eval "g$a=$b" ;;
+    RUN) d=$((100 - 4 * g1)) w=$((60 - 4 * g2)); {delay}; {wait} ;;
+    SHOW) echo "DELAY $D"; echo "WAIT $W" ;;
+  esac
+done
+"""
+
+
+# It pads its delay with dots.
+DOT_LEADER = printing(r"printf 'DELAY%8d\n' $((175 - 6 * g1)) | tr ' ' .")
+expect_results(dials("", DOT_LEADER, vehicle_delay=["DELAY.....#"]), """\
+Tried 4 plans (0 refused, 0 unanswered), and 4 again to confirm.
+The search stopped because it had no untried move left.
+The starting plan 12/8 gave delay 103 and wait 28.
+
+Recommended greens in seconds, each confirmed in a fresh session:
+Main  Walk  Vehicle delay  Pedestrian wait
+  13     7             97               32
+  12     8            103               28
+  11     9            109               24
+  10    10            115               20
+""")
