@@ -135,6 +135,24 @@ test "a dot that leads up to a figure isn't its decimal point" {
   expect total("DELAY..... .97", ["DELAY..... #"]) == 0.97
 }
 
+type DotCount = Int where 1 <= it <= 6
+
+test "a printed figure reads back exactly, however many dots the report and the pattern have" (
+  column: Column,
+  printed_dots: DotCount,
+  pattern_dots: DotCount,
+) {
+  label = each("DELAY", "DELAY ", "DELAY:", "AV.DEL", "ARM 1", "")
+  unit = each("", "s")
+  figure = column.figure().text().without_trailing_zeros()
+  line = "{label}{".".repeat(printed_dots)}{figure}{unit}"
+  expect total(line, ["{label}{".".repeat(pattern_dots)}#{unit}"]) == column.figure()
+}
+
+test "a pattern's dots need at least one in the report, or part of a label could be the figure" {
+  expect total("ARM12 IS CLOSED\nARM1....7", ["ARM1..#"]) == 7
+}
+
 test "a time is one word, and neither part of it is a figure" {
   expect total("ARM 1 08:30 12", ["ARM 1 {each("*", "08:30")} #"]) == 12
   expect total("ARM 1 DELAY 1:30 S", [each("ARM 1 DELAY #", "DELAY * #", "# S")]) fails :missing(_)
