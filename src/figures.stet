@@ -76,10 +76,13 @@ fn reading_of(words: [Text], wanted: [Text]) -> Reading? {
   Reading { figure: try figure, stops_short }
 }
 
-// The slot is the pattern's word that has the #, such as "#s".
+// The slot is the pattern's word that has the #, such as "#s". Dots straight before the # stand for
+// the word's whole run of dots there, so none of those is a decimal point.
 fn figure_under(slot: Str, word: Str) -> Figure? {
   (prefix, suffix) = slot.cut('#')
-  parse_figure(try (try word.strip_prefix(prefix)).strip_suffix(try suffix))
+  var rest = try word.strip_prefix(prefix.trim_end_chars("."))
+  if prefix.ends_with(".") { rest = (try rest.strip_prefix(".")).trim_start_chars(".") }
+  parse_figure(try rest.strip_suffix(try suffix))
 }
 
 fn is_figure(word: Str, slot: Str) -> Bool {
