@@ -60,6 +60,12 @@ test "a line where it would leave a figure doesn't count as a second match" {
   expect total("EAST 380 40.0 0.9\nEAST ARM 38.5\nEAST 1 2 3", ["EAST * #"]) == 38.5
 }
 
+test "a warning isn't read in place of a figure that overflowed" {
+  row = each("EAST 380 ***** 1.9", "EAST 380***** 1.9")
+  expect total("{row}\nWARNING: EAST IS 1.9 SATURATED", ["EAST * # *"]) fails :missing(_)
+  expect total("DELAY *****\nOVERFLOW DELAY 2.5 HOURS", ["DELAY #"]) fails :missing(_)
+}
+
 type Cell = Int where 0 <= it <= 12_000  // in tenths
 
 // Prints it as Fortran's F5.1 does, with asterisks if it doesn't fit.

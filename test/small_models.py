@@ -369,3 +369,36 @@ Main  Walk  Vehicle delay  Pedestrian wait
   11     9            109               24
   10    10            115               20
 """)
+
+# A delay overflows, and a warning about it fits the pattern.
+OVERFLOWS_IN_A_ROW = printing("""case $g1 in
+  10) echo 'EAST 380 ***** 1.9'; echo 'WARNING: EAST IS 1.9 SATURATED' ;;
+  13) echo 'EAST 380***** 1.9'; echo 'WARNING: EAST IS 1.9 SATURATED' ;;
+  *) echo "EAST 380 $d.0 0.9" ;;
+esac""")
+expect_results(dials("", OVERFLOWS_IN_A_ROW, also_try=[[10, 10], [13, 7]], vehicle_delay=["EAST * # *"]), """\
+Tried 4 plans (0 refused, 2 unanswered), and 2 again to confirm.
+The search stopped because it had no untried move left.
+The starting plan 12/8 gave delay 52 and wait 28.
+Your plan 10/10 got no answer: the reply has no figure that matches "EAST * # *".
+Your plan 13/7 got no answer: the reply has no figure that matches "EAST * # *".
+
+Recommended greens in seconds, each confirmed in a fresh session:
+Main  Walk  Vehicle delay  Pedestrian wait
+  12     8             52               28
+  11     9             56               24
+""")
+
+OVERFLOWS_UNDER_A_HEADING = printing("""echo '*** VEHICLE DELAY ***'
+  if [ $g1 = 10 ]; then echo 'OVERFLOW DELAY 2.5 HOURS'; echo 'DELAY *****'; else echo "DELAY $d"; fi""")
+expect_results(dials("", OVERFLOWS_UNDER_A_HEADING), """\
+Tried 4 plans (0 refused, 1 unanswered), and 3 again to confirm.
+The search stopped because it had no untried move left.
+The starting plan 12/8 gave delay 52 and wait 28.
+
+Recommended greens in seconds, each confirmed in a fresh session:
+Main  Walk  Vehicle delay  Pedestrian wait
+  13     7             48               32
+  12     8             52               28
+  11     9             56               24
+""")
