@@ -126,6 +126,79 @@ test "a pattern that counts its way to a column in a narrow row never misreads a
   expect later == columns[position].figure()
 }
 
+type Width = Int where 2 <= it <= 12
+
+// Each has a pattern, and what a line that matches it has before and after the figure.
+const layouts: List<(Text, Text, Text)> = [
+  ("DELAY #", " MEAN DELAY ", " LONGEST 55"),
+  ("DELAY = # SECS", "* DELAY=", " SECS"),
+  ("ARM 1: #", "ARM 1:", ""),
+  ("EAST * # *", "EAST 380 ", " 1.9"),
+  ("EAST * #s *", "EAST 380s ", "s 1.9s"),
+  ("DELAY (#)", "DELAY (", ")"),
+  ("DELAY.....#", "DELAY...", ""),
+  ("DELAY ...#s", "DELAY .....", "s"),
+  ("DELAY... #", "DELAY... ", ""),
+  ("# SECS", "TOTAL ", " SECS"),
+  ("A *** DELAY # ***", "A *** DELAY ", " ***"),
+]
+
+test "wherever a figure is read, asterisks in its place leave none, whatever the other lines say" (
+  width: Width,
+  others: (Bool, Bool, Bool),
+) {
+  (pattern, before, after) = each(layouts)
+  readable = "{before}2.5{after}\n"
+  expect total(readable, [pattern]) == 2.5
+
+  var reply = "{each(before[..], before.trim_end_chars(" "))}{"*".repeat(width)}"
+  reply += if after.contains("*") { after } else { each(after[..], after.trim_start()) }
+  if others.0 { reply = readable + reply }
+  if others.1 { reply = readable + reply }
+  if others.2 { reply += "\n{readable}" }
+  expect total(reply, [pattern]) fails :missing(_)
+}
+
+test "a row's overflow leaves no figure, however many of its neighbors overflow too" (
+  overflows: [Bool; 4],
+) {
+  position = each(0..4)
+  pattern = "EAST {"* ".repeat(position)}#{" *".repeat(3 - position)}"
+  cells = overflows.map(is_over => if is_over { "*****" } else { " 12.5" })
+  row = "EAST" + cells.join(each("", " "))
+  if overflows[position] {
+    expect total("{row}\nWARNING: EAST 1 2 3 4", [pattern]) fails :missing(_)
+  }
+}
+
+test "asterisks may take the place of all the dots that lead up to a figure" {
+  expect total("DELAY********\nDELAY..2", ["DELAY.....#"]) fails :missing(_)
+  expect total("DELAY ********\nDELAY ..2", ["DELAY .....#"]) fails :missing(_)
+}
+
+test "a heading is never an overflow" {
+  heading = each("*** VEHICLE DELAY ***", "   ** DELAY **", "**DELAY*****")
+  expect total("{heading}\nDELAY 52", ["DELAY #"]) == 52
+}
+
+test "nor is a line that wouldn't match with a figure in place of its asterisks" {
+  other = each(
+    "WEST 380 ***** 1.9",
+    "NORTHEAST 380 ***** 1.9",
+    "EAST QUEUE *****",
+    "EAST ***** CLOSED",
+    "EAST ***** 40.0 1.9",
+    "EAST 380 40.0 *****",
+    "EAST 380 ***** 1.9 12",
+    "EAST 380 * 1.9",
+  )
+
+  expect total("{other}\nEAST 380 52 0.9", ["EAST * # *"]) == 52
+  expect total("DELAY 52 LONGEST *****\nDELAY 3**", ["DELAY #"]) == 52
+  expect total("DELAY 52s\nDELAY *****{each("", "h", "secs")}", ["DELAY #s"]) == 52
+  expect total("DELAY...52\nMAXDELAY...***", ["DELAY...#"]) == 52
+}
+
 test "a printed figure reads back exactly, however it's set off from its label" (figure: Figure) {
   label = each("DELAY", "ARM 1", "G2")
   line = "{label}{each(" ", "=", ":", ": ", " = ")}{figure}"
