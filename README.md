@@ -95,11 +95,14 @@ Dots straight before the `#` stand for the report's whole run of dots there, of 
 
 Wide figures can run together, which would put the wrong column under `#`. A `*` doesn't match a word that has two decimal points or `**`, so such a trial goes unanswered. A whole number that touches its neighbor can't be spotted in that way, but it leaves the row a word short. So a pattern with a `*` before its `#` doesn't match where a figure is left on the line after the words that it covers, and you have to add a `*` for each later column. `EAST * #` matches `EAST 380 38.5 SECS`, but `EAST 380 40.0 0.9` needs `EAST * # *`.
 
+If a line would match but for a row of two or more asterisks where the figure belongs, whether or not they touch a neighbor, the reply has no figure for that pattern, whatever its other lines say. So with `EAST * # *`, the row `EAST 380***** 1.9` leaves the trial unanswered, even if `WARNING: EAST IS 1.9 SATURATED` follows it. Columns that overflow side by side run together, so a long row of asterisks may stand for several, at four or more each. A line that begins with `**`, after any spaces, is a heading, as `*** VEHICLE DELAY ***` is, and never counts as an overflow.
+
 These can still be misread without warning:
 - **A row that has already run together, if the pattern is short by as many columns.** `EAST * #` reads 0.9 from `EAST 38012345.6 0.9`. The first trial catches such a pattern, unless the starting plan is refused, its row has run together too, or its later columns hold no figure. Check the pattern against the report's headings.
 - **A row that ends with words that the pattern leaves out.** `EAST * # *` reads 0.9 from `EAST 38012345.6 0.9 SECS`. Cover the whole row, as in `EAST * # * SECS`.
 - **A figure that touches a whole number, if the pattern has no `*` before its `#`.** `EAST #` reads `EAST 38012345.6` as one figure. `EAST # *` would notice.
 - **A figure that begins with its decimal point, if it touches the dots before it.** `DELAY.....#` reads `.97` there as 97.
+- **Another line that fits the pattern, if the true row is missing, or fails in some other way than by its figure overflowing.** `DELAY #` reads 2.5 from `OVERFLOW DELAY 2.5 HOURS` if the true row says `DELAY N/A`. Give enough words to tell the two apart, or list the warning in `refusals`.
 
 ## What's proved, and what's tested
 A trial here is one plan put to the model, along with its answer as the driver read it.

@@ -2,6 +2,12 @@
 // place of the figure and * for any other word, as in "NORTH ARM * #" or "MEAN DELAY = #s".
 import ./history { Figure }
 
+// Stands for a figure that overflowed. A reply has no control characters of its own.
+const overflow_mark = "\u{1a}"
+
+// A column has room for a space and a figure such as 0.9.
+const narrowest_column = 4
+
 pub type Pattern = Text where it.count("#") == 1, "needs exactly one #, in place of the figure"
 
 pub type FigureError = missing(Pattern) | stops_short(Pattern) | repeated(Pattern) | too_large
@@ -29,9 +35,12 @@ pub fn total(reply: Str, patterns: [Pattern]) -> Figure {
 }
 
 fn only_match(reply: Str, pattern: Pattern) -> Figure {
+  lines = reply.lines()
+  if lines.any(line => shows_overflow(line, pattern)) { fail FigureError.missing(pattern) }
+
   wanted = words_of(pattern)
   var found: Figure? = none, has_stopped_short = false
-  for line in reply.lines() {
+  for line in lines {
     words = words_of(line)
     for start in 0..words.size {
       reading = reading_of(words[start..], wanted) else continue
@@ -49,9 +58,52 @@ fn only_match(reply: Str, pattern: Pattern) -> Figure {
   found else fail FigureError.missing(pattern)
 }
 
+// Returns whether the line would match but for asterisks where the figure belongs. Any other line
+// that matches is then likely to be a warning about it.
+fn shows_overflow(line: Str, pattern: Pattern) -> Bool {
+  is_heading = line.trim_start().starts_with("**")
+  if is_heading or not line.contains("**") { return false }
+
+  slot = words_of(pattern).first_where(word => word.contains("#")) else panic("a pattern has a #")
+  wanted = words_of(mark_overflows(pattern, slot, 1))  // It may have rows of asterisks too.
+  for most_columns in 1..=wanted.count(word => word == "*") + 1 {
+    words = words_of(mark_overflows(line, slot, most_columns))
+    for start in 0..words.size {
+      if reading_of(words[start..], wanted) == Reading { figure: none, stops_short: false } {
+        return true
+      }
+    }
+  }
+
+  false
+}
+
+// Replaces each row of asterisks by a mark, which is set off from its neighbors as the slot expects
+// a figure to be. A long row may be several columns that have run together, and gets one for each.
+fn mark_overflows(line: Str, slot: Str, most_columns: Int) -> Text {
+  (prefix, _) = slot.cut('#')
+  has_dots = prefix.ends_with(".")
+  var mark = if has_dots { ".{overflow_mark}" } else { "{overflow_mark}" }
+  if prefix.trim_end_chars(".").is_empty() { mark.insert(0, " ") }
+  if slot.ends_with("#") { mark.add(" ") }
+
+  var marked = "", rest = line
+  while rest.cut_text("**") is (before, some(after)) {
+    rest = after.trim_start_chars("*")
+    width = 2 + after.size - rest.size
+    marked.add(if has_dots { before.trim_end_chars(".") } else { before })
+    marked.add(mark.repeat((width / narrowest_column).clamp(1, most_columns)))
+  }
+
+  marked + rest
+}
+
 // A pattern stops short if it counts columns up to its figure, but leaves a later figure out. That
 // one would move under the # unseen, in a row where a whole number ran into its neighbor.
-data Reading { figure: Figure, stops_short: Bool }
+data Reading {
+  figure: Figure?,  // none for the mark of an overflow
+  stops_short: Bool,
+}
 
 // Returns none unless the words start with a match for the pattern's.
 fn reading_of(words: [Text], wanted: [Text]) -> Reading? {
@@ -60,7 +112,8 @@ fn reading_of(words: [Text], wanted: [Text]) -> Reading? {
     if rest_of_word is none { words_used += 1 }
     word = rest_of_word.take() else try words.get(words_used - 1)
     if expected.contains("#") {
-      figure = try figure_under(expected, word)
+      shown = try text_under(expected, word)
+      if shown != overflow_mark { figure = try parse_figure(shown) }
     } else if expected == "*" {
       if may_be_several_columns(word) { return none }
     } else if expected != word {
@@ -73,20 +126,21 @@ fn reading_of(words: [Text], wanted: [Text]) -> Reading? {
   stops_short = wanted[..place].has("*")
     and ((rest_of_word is some(rest) and is_figure(rest, wanted[place]))
       or words[words_used..].any(word => is_figure(word, wanted[place])))
-  Reading { figure: try figure, stops_short }
+  Reading { figure, stops_short }
 }
 
 // The slot is the pattern's word that has the #, such as "#s". Dots straight before the # stand for
 // the word's whole run of dots there, so none of those is a decimal point.
-fn figure_under(slot: Str, word: Str) -> Figure? {
+fn text_under(slot: Str, word: Str) -> Str? {
   (prefix, suffix) = slot.cut('#')
   var rest = try word.strip_prefix(prefix.trim_end_chars("."))
   if prefix.ends_with(".") { rest = (try rest.strip_prefix(".")).trim_start_chars(".") }
-  parse_figure(try rest.strip_suffix(try suffix))
+  rest.strip_suffix(try suffix)
 }
 
 fn is_figure(word: Str, slot: Str) -> Bool {
-  parse_figure(word) is not none or figure_under(slot, word) is not none
+  parse_figure(word) is not none
+    or (text_under(slot, word) is some(shown) and parse_figure(shown) is not none)
 }
 
 // A figure that fills its column, or overflows into asterisks, touches the one before it. Counting
