@@ -402,3 +402,21 @@ Main  Walk  Vehicle delay  Pedestrian wait
   12     8             52               28
   11     9             56               24
 """)
+
+# Its refusal has a colored word, and SHOW then gives the figures of the plan before.
+COLORED_REFUSAL = printing(
+    r"if [ $g1 = 13 ]; then printf '*** \033[31m\033[KERROR\033[m\033[K 31\n'; else D=$d W=$w; fi", ":")
+steps = [{"type": "RUN"}, {"type": "SHOW"}]
+expect_results(dials("", COLORED_REFUSAL, also_try=[[10, 10], [13, 7]], run=steps, refusals=["*** ERROR"]), """\
+Tried 4 plans (1 refused, 0 unanswered), and 3 again to confirm.
+The search stopped because it had no untried move left.
+The starting plan 12/8 gave delay 52 and wait 28.
+Your plan 10/10 gave delay 60 and wait 20.
+Your plan 13/7 was refused: *** ERROR 31.
+
+Recommended greens in seconds, each confirmed in a fresh session:
+Main  Walk  Vehicle delay  Pedestrian wait
+  12     8             52               28
+  11     9             56               24
+  10    10             60               20
+""")
