@@ -12,6 +12,42 @@ expect plain("*** \u{1b}[31m\u{1b}[KERROR\u{1b}[m\u{1b}[K 31") == "*** ERROR 31"
 expect plain("12\u{1b}[20C34") == "12 34"
 expect plain("\u{1b}]0;title\u{7}a\u{1b}]0;title\u{1b}\\b\u{1b}(Bc") == "abc"
 
+// Each of these follows an ESC. They set styles and modes, ask questions, save the cursor, carry
+// messages that aren't shown, or are interrupted.
+const idle_codes = "[m|[1;38:5:196m|[>4;2m|[?25l|[?25h|[?2004h|[4l|[2 q|=|>|(B|[3J"
+  + "|[6n|[c|[?u|[>1u|[?7s|[?7r|[?1$p|[22;0t|7|[s"
+  + "|]0;title\u{7}|]8;;link\u{1b}\\|P$qm\u{1b}\\|_note\u{1b}\\|^note\u{1b}\\|Xnote\u{1b}\\"
+  + "|[12\u{18}|[1\u{1b}[m|[1\u{0}\u{7f}m"
+
+// These only change what's beyond the cursor, where there's no text unless it has returned.
+const edits_ahead = "[K|[0K|[?K|[J|[0J|[4X|[P|[2@"
+
+table Key | sent: Str {
+  letter  | "E"
+  digit   | "1"
+  accent  | "é"
+  space   | " "
+  tab     | "\t"
+  cr      | "\r"
+  lf      | "\n"
+}
+
+test "codes that neither move the cursor nor change the screen make no difference" (
+  keys: List<(Key, Bool)>,
+) {
+  bare = keys.map(((key, _)) => key.sent).join("")
+  (codes, suits_return) = each((idle_codes[..], true), (edits_ahead[..], false))
+  for code in codes.split('|') {
+    var coded = ""
+    for (key, has_code) in keys {
+      coded.add(key.sent)
+      if has_code and (suits_return or key is not :cr) { coded.add("\u{1b}{code}") }
+    }
+
+    expect plain(coded) == plain(bare)
+  }
+}
+
 test "where the pieces end makes no difference" (pieces: List<List<u8>>) {
   var whole = Printout(), piecemeal = Printout()
   whole.add(concat(pieces.map(piece => piece[..])))
