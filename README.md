@@ -104,6 +104,9 @@ These can still be misread without warning:
 - **A figure that begins with its decimal point, if it touches the dots before it.** `DELAY.....#` reads `.97` there as 97.
 - **Another line that fits the pattern, if the true row is missing, or fails in some other way than by its figure overflowing.** `DELAY #` reads 2.5 from `OVERFLOW DELAY 2.5 HOURS` if the true row says `DELAY N/A`. Give enough words to tell the two apart, or list the warning in `refusals`.
 
+## How a reply is read
+Codes that neither move the cursor nor change the text on the screen, such as colors, make no difference to a prompt, a refusal or a figure.
+
 ## What's proved, and what's tested
 A trial here is one plan put to the model, along with its answer as the driver read it.
 
