@@ -12,6 +12,19 @@ expect plain("*** \u{1b}[31m\u{1b}[KERROR\u{1b}[m\u{1b}[K 31") == "*** ERROR 31"
 expect plain("12\u{1b}[20C34") == "12 34"
 expect plain("\u{1b}]0;title\u{7}a\u{1b}]0;title\u{1b}\\b\u{1b}(Bc") == "abc"
 
+// In these, ^ stands for ESC and < for a backspace.
+fn shown(sent: Str) -> Text { plain(sent.replace("^", "\u{1b}").replace("<", "\u{8}")) }
+
+test "a figure that's updated in place is read as a terminal shows it" {
+  expect shown("DELAY     0^[5D   52\r\n") == "DELAY    52\n"
+  expect shown("DELAY ^799^852\r\n") == "DELAY 52\n"
+  expect shown("DELAY 42<<5\r\n") == "DELAY 52\n"
+}
+
+test "a figure isn't joined to what's printed below it, as on the next page" {
+  expect shown("WAIT 28{each("\u{c}", "\u{b}", "^D", "^E")}08 JAN") == "WAIT 28\n08 JAN"
+}
+
 // Each of these follows an ESC. They set styles and modes, ask questions, save the cursor, carry
 // messages that aren't shown, or are interrupted.
 const idle_codes = "[m|[1;38:5:196m|[>4;2m|[?25l|[?25h|[?2004h|[4l|[2 q|=|>|(B|[3J"

@@ -420,3 +420,19 @@ Main  Walk  Vehicle delay  Pedestrian wait
   11     9             56               24
   10    10             60               20
 """)
+
+# It prints each figure over a first value, by moving the cursor back or by restoring it.
+UPDATES_IN_PLACE = printing(r"printf 'DELAY %5d\033[5D%5d\n' 0 $d", r"printf 'WAIT \0337%d\0338%d\n' 99 $w")
+ALL_FOUR_RECOMMENDED = """\
+Tried 4 plans (0 refused, 0 unanswered), and 4 again to confirm.
+The search stopped because it had no untried move left.
+The starting plan 12/8 gave delay 52 and wait 28.
+
+Recommended greens in seconds, each confirmed in a fresh session:
+Main  Walk  Vehicle delay  Pedestrian wait
+  13     7             48               32
+  12     8             52               28
+  11     9             56               24
+  10    10             60               20
+"""
+expect_results(dials("", UPDATES_IN_PLACE), ALL_FOUR_RECOMMENDED)
