@@ -1,3 +1,5 @@
+import extra/tui
+
 fn plain(sent: Str) -> Text {
   var printout = Printout()
   printout.add(sent)
@@ -59,6 +61,79 @@ test "codes that neither move the cursor nor change the screen make no differenc
 
     expect plain(coded) == plain(bare)
   }
+}
+
+type Amount = Int where 0 <= it <= 12
+
+table Command | letter: Str {
+  forward     | "C"
+  back        | "D"
+  to_column   | "G"
+  blank_out   | "X"
+  delete      | "P"
+  insert      | "@"
+}
+
+table Code         | sent: Str {
+  backspace        | "\u{8}"
+  tab              | "\t"
+  new_line         | "\r\n"
+  return_and_go    | "\r\u{1b}[2C"
+  return_and_erase | "\r\u{1b}[K"
+  erase_to_end     | "\u{1b}[K"
+  erase_below      | "\u{1b}[J"
+  erase_to_start   | "\u{1b}[1K"
+  erase_line       | "\u{1b}[2K"
+  color            | "\u{1b}[31m"
+}
+
+type Stroke =
+  | number(u16)
+  | word
+  | command(Command, Amount?)
+  | code(Code)
+  | save(is_dec: Bool)
+  | restore(is_dec: Bool)
+
+// These are too few to reach the right margin, where terminals differ.
+type Strokes = List<Stroke> where it.size <= 19
+
+fn sent_by(strokes: [Stroke]) -> Text {
+  var sent = "", is_saved_on_line = false
+  for stroke in strokes {
+    match stroke {
+      :number(number) => sent.add("{number}")
+      :word => sent.add("DÉLAI € ")
+      :command(command, some(amount)) => sent.add("\u{1b}[{amount}{command.letter}")
+      :command(command, none) => sent.add("\u{1b}[{command.letter}")
+      :code(code) => {
+        sent.add(code.sent)
+        if code is :new_line { is_saved_on_line = false }
+      }
+      :save(is_dec) => {
+        sent.add(if is_dec { "\u{1b}7" } else { "\u{1b}[s" })
+        is_saved_on_line = true
+      }
+      :restore(is_dec) => if is_saved_on_line {
+        sent.add(if is_dec { "\u{1b}8" } else { "\u{1b}[u" })
+      }
+    }
+  }
+
+  sent
+}
+
+fn words_by_line(text: Str) -> List<Text> {
+  text.trim_end().lines().map(line => line.words().list().join(" "))
+}
+
+test "however a line is rewritten, it has the words that a terminal emulator shows" (
+  strokes: Strokes,
+) {
+  sent = "DELAY 1234" + sent_by(strokes)
+  var pane = tui.Pane.new(250, 20, 0)
+  _ = pane.push(sent)
+  expect words_by_line(plain(sent)) == words_by_line(pane.frame(0).text())
 }
 
 test "where the pieces end makes no difference" (pieces: List<List<u8>>) {
