@@ -107,6 +107,15 @@ These can still be misread without warning:
 ## How a reply is read
 Codes that neither move the cursor nor change the text on the screen, such as colors, make no difference to a prompt, a refusal or a figure.
 
+A line is read as a terminal shows it once it's finished, so a figure that's updated in place has its last value, and a refusal that's erased isn't seen. `dials` follows backspaces, tabs, moves left, right and to a column, a cursor that's saved and restored on the same line, and codes that erase, insert or delete characters there. A gap that the cursor skips or erases is read as one space, and a form feed ends a line.
+
+These ways of rewriting the screen aren't followed, so a figure that's updated by one can be misread without warning, usually as its first value. `--show-dialogue` shows what was read.
+- **Moving up or down, to a numbered row, or to a cursor that was saved on another line.** That includes `ESC[5;20H`, even if the cursor is on row 5 already. The old text stays, and the new text is read as the next words.
+- **Clearing, scrolling or switching the screen, or inserting or deleting lines.** The old text stays here too.
+- **Printing straight after a carriage return.** That starts a new line, since some models end their lines that way. If the label is printed again, the pattern matches twice, and the trial is unanswered. A carriage return that's followed by a move or an erasure, such as `ESC[K`, does rewrite its line.
+- **Going back over a line that has wrapped,** after 250 columns, or over characters that aren't one column wide.
+- **Insert mode, invisible text, and the codes that repeat a character, or set or count tab stops.**
+
 ## What's proved, and what's tested
 A trial here is one plan put to the model, along with its answer as the driver read it.
 

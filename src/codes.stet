@@ -1,7 +1,10 @@
 // Decodes the bytes that a program sends to its terminal into what they ask the terminal to do.
+import ./row { Change }
 
 const bell: u8 = 0x07
 const backspace: u8 = 0x08
+const vertical_tab: u8 = 0x0b
+const form_feed: u8 = 0x0c
 const cancel: u8 = 0x18
 const substitute: u8 = 0x1a
 const escape: u8 = 0x1b
@@ -12,8 +15,12 @@ pub type Action =
   | end_line
   | carriage_return
   | tab
-  | move_back
-  | jump  // The cursor moves in some other way, or the screen is cleared or rearranged.
+  | move_by(distance: Int)  // along the row
+  | move_to(column: Int)
+  | save_cursor
+  | restore_cursor
+  | change(Change)
+  | jump(column: Int?)  // The cursor moves in some other way, or the screen is rearranged.
 
 type State =
   | in_text
@@ -48,6 +55,7 @@ pub fn Decoder.decode(edit self, byte: u8) -> Action? {
       :in_escape => {
         @state = state_after_escape(byte)
         @parameters = Parameters {}
+        return escape_action(byte)
       }
       :in_longer_escape => if byte > '/' { @state = :in_text }
       :in_control_sequence if byte < '@' => @parameters.add(byte)
@@ -86,22 +94,46 @@ fn control_action(byte: u8) -> Action? {
     '\n' => :end_line
     '\r' => :carriage_return
     '\t' => :tab
-    _ if byte == backspace => :move_back
+    _ if byte == vertical_tab or byte == form_feed => :end_line
+    _ if byte == backspace => :move_by(-1)
     else => none  // Old programs pad their lines with these, to give a printer time.
   }
 }
 
+table escape_action(letter: u8) -> Action? {
+  '7'        => :save_cursor
+  '8'        => :restore_cursor
+  'D' or 'E' => :end_line
+  'M'        => :jump(none)  // up a row
+  'c'        => :jump(0)     // a reset
+  else       => none
+}
+
 fn sequence_action(letter: u8, parameters: Parameters) -> Action? {
-  [first, _] = parameters.numbers
   if parameters.sign == '?' and letter is 'h' | 'l' {
-    switches_screens = first is 47 | 1047 | 1049
-    return if switches_screens { :jump } else { none }
+    switches_screens = parameters.numbers.any(mode => mode is 47 | 1047 | 1049)
+    return if switches_screens { :jump(none) } else { none }
   }
 
   if parameters.sign is some(sign) and not (sign == '?' and letter is 'J' | 'K') { return none }
+  [first, second] = parameters.numbers
+  count = max(Int(first), 1)
   match letter {
-    'J' | 'K' if first is 1 | 2 => :jump
-    'A'..='I' | 'L' | 'M' | 'S' | 'T' | 'Z' | '`' | 'a' | 'b' | 'd'..='f' | 'r' | 'u' => :jump
+    'C' | 'a' => :move_by(count)
+    'D' => :move_by(-count)
+    'G' | '`' => :move_to(count - 1)
+    's' => :save_cursor
+    'u' => :restore_cursor
+    'K' | 'J' if first == 0 => :change(:erase_to_end)
+    'K' if first == 1 => :change(:erase_from_start)
+    'K' if first == 2 => :change(:erase_all)
+    'X' => :change(:erase(count))
+    'P' => :change(:delete(count))
+    '@' => :change(:insert(count))
+    'H' | 'f' => :jump(max(Int(second), 1) - 1)
+    'E' | 'F' | 'L' | 'M' | 'r' => :jump(0)
+    'J' if first is 1 | 2 => :jump(none)
+    'A' | 'B' | 'I' | 'S' | 'T' | 'Z' | 'b' | 'd' | 'e' => :jump(none)
     else => none
   }
 }

@@ -27,6 +27,33 @@ test "a figure isn't joined to what's printed below it, as on the next page" {
   expect shown("WAIT 28{each("\u{c}", "\u{b}", "^D", "^E")}08 JAN") == "WAIT 28\n08 JAN"
 }
 
+test "a carriage return only rewrites its line if a movement or an erasure comes before more text" {
+  expect shown("DELAY 0\r^[KDELAY 52\r\n") == "DELAY 52\n"
+  expect shown("DELAY 0\r^[6C52\r\n") == "DELAY 52\n"
+  expect shown("DELAY 0\r{each("", "<", "^[G")}DELAY 52\r\n") == "DELAY 0\nDELAY 52\n"
+}
+
+test "what's printed after a jump to another row is the next word, and can be rewritten too" {
+  expect shown("DELAY 0\r\n^[A^[7G52") == "DELAY 0\n  52"
+  expect shown("DELAY ^70\r\n^899^852") == "DELAY 0\n 52"
+  expect shown("A LONG HEADING^[2J^[5;1HDELAY^[9G52") == "A LONG HEADING  DELAY 52"
+}
+
+test "a line that's longer than a row stays whole" {
+  padding = ".".repeat(each(238..=251))
+  expect shown("{padding}É€ 12^[K^7^834\t56") == "{padding}É€ 1234 56"
+}
+
+expect shown("AB^[99999999999999999999DC^[99999999999999999999CD") == "CB D"
+
+test "columns are counted from the start of the row, even if its prompt has been forgotten" {
+  var printout = Printout()
+  printout.add("OK> ")
+  printout.clear()
+  printout.add("DELAY 99\u{1b}[11G52")
+  expect printout.text.utf8_lossy() == "DELAY 52"
+}
+
 // Each of these follows an ESC. They set styles and modes, ask questions, save the cursor, carry
 // messages that aren't shown, or are interrupted.
 const idle_codes = "[m|[1;38:5:196m|[>4;2m|[?25l|[?25h|[?2004h|[4l|[2 q|=|>|(B|[3J"
@@ -142,4 +169,11 @@ test "where the pieces end makes no difference" (pieces: List<List<u8>>) {
   for piece in pieces { piecemeal.add(piece) }
   expect piecemeal.text == whole.text
   expect whole.text.all(byte => byte >= ' ' or byte == '\n')
+}
+
+test "nor does it for a line that's rewritten, even at the right margin" (strokes: Strokes) {
+  sent = ".".repeat(each(0, 245, 250)) + sent_by(strokes)
+  var piecemeal = Printout()
+  for byte in sent.bytes { piecemeal.add([byte]) }
+  expect piecemeal.text.utf8_lossy() == plain(sent)
 }

@@ -5,6 +5,7 @@ import io
 import net
 import tasks
 import ./printout { Printout }
+import ./row
 
 // This only stops a model that's stuck in a printing loop from filling the memory.
 const max_reply_bytes = 16 << 20
@@ -33,7 +34,7 @@ pub fn Pty.start(launch: Launch) -> Pty {
     error: :terminal,
     group: :tree(0s),  // The model may be a script that runs the real program.
     rows: 1000,        // A large terminal keeps it from paging or wrapping a report.
-    columns: 250,
+    columns: row.width,
     settings: [exec.EnvVar { name: "TERM", value: "dumb" }],
   }
 
