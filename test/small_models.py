@@ -436,3 +436,30 @@ Main  Walk  Vehicle delay  Pedestrian wait
   10    10             60               20
 """
 expect_results(dials("", UPDATES_IN_PLACE), ALL_FOUR_RECOMMENDED)
+
+
+def locking(trap, model):
+    return f"trap '{trap}' HUP\n[ -e lock ] && {{ echo LICENCE IN USE; exit 1; }}\ntouch lock{model}rm lock\n"
+
+
+# It only unlocks at the end of its input, and is restarted after the question that follows its refusal.
+model = locking("", printing(
+    """if [ $g1 = 10 ]; then echo 'ERROR OVER CAPACITY'; printf 'RETRY? '; read a; else echo "DELAY $d"; fi"""))
+expect_results(dials("", model, also_try=[[10, 10], [13, 7]], after_refusal=["RETRY?"]), """\
+Tried 4 plans (1 refused, 0 unanswered), and 3 again to confirm.
+The search stopped because it had no untried move left.
+The starting plan 12/8 gave delay 52 and wait 28.
+Your plan 10/10 was refused: ERROR OVER CAPACITY.
+Your plan 13/7 gave delay 48 and wait 32.
+
+Recommended greens in seconds, each confirmed in a fresh session:
+Main  Walk  Vehicle delay  Pedestrian wait
+  13     7             48               32
+  12     8             52               28
+  11     9             56               24
+""")
+assert not Path("lock").exists()
+
+# It catches SIGHUP, and prints a long log before it unlocks.
+expect_results(dials("", locking("seq 30000; rm lock; exit", printing())), ALL_FOUR_RECOMMENDED)
+assert not Path("lock").exists()
