@@ -13,6 +13,9 @@ const max_reply_bytes = 16 << 20
 // How long the model has to tidy up after its terminal hangs up, before it's killed.
 const hang_up_grace = 1s
 
+// For this much of that time it gets no other signal, which could interrupt its tidying up.
+const undisturbed_grace = 750ms
+
 pub data Launch { command: Command, timeout: Duration, shows_dialogue: Bool = false }
 
 pub type PtyError = not_started(Text) | ended | timed_out | flooded
@@ -32,8 +35,8 @@ pub fn Pty.start(launch: Launch) -> Pty {
     input: :terminal,
     output: :terminal,
     error: :terminal,
-    group: :tree(0s),  // The model may be a script that runs the real program.
-    rows: 1000,        // A large terminal keeps it from paging or wrapping a report.
+    group: :tree(hang_up_grace),  // The model may be a script that runs the real program.
+    rows: 1000,                   // A large terminal keeps it from paging or wrapping a report.
     columns: row.width,
     settings: [exec.EnvVar { name: "TERM", value: "dumb" }],
   }
@@ -101,5 +104,11 @@ fn Pty.show_reply(self) {
   for line in @reply().lines() { io.print_error("model | {line}") }
 }
 
-// Ends the model as a closed terminal would, and kills it if it takes no notice.
-pub fn Pty.hang_up(take self) { _ = exec.stop(@child, :hup, hang_up_grace) }
+// Closes the terminal, and kills the model if it takes no notice.
+pub fn Pty.hang_up(take self) {
+  Net.close(@terminal.into_owner())
+  _ = tasks.limit_waits(undisturbed_grace, () => Exec.wait_without_reaping(@child))
+
+  // The kernel only signals the first process, which may be a script that's waiting for another.
+  _ = exec.stop(@child, :hup, hang_up_grace - undisturbed_grace)
+}

@@ -1,4 +1,5 @@
 import exec { FakeExec, FakeStreams, Script, ScriptStep, Scripts }
+import sim
 
 with Exec, Scripts = FakeExec.new(), Net = FakeStreams.new()
 
@@ -58,8 +59,11 @@ test "the timeout covers the whole reply" {
   expect pty.wait_for_prompt() fails :timed_out
 }
 
-test "a model that ignores the hang-up is killed" {
+test "a model that ignores the hang-up is killed after a second" {
+  sim.set_max_delay(0ms)
+  began = Clock.monotonic()
   Exec.register("model", Script { steps: [:sleep(1h)], ignores_signals: true })
   Pty.start(Launch { command: exec.any_program("model"), timeout: 5s }).hang_up()
   expect Exec.signals == [:hup, :cont, :kill]
+  expect Clock.monotonic() - began == 1s
 }
