@@ -4,6 +4,7 @@ import itertools
 import json
 import os
 import pty
+import signal
 import subprocess
 import tempfile
 import time
@@ -104,3 +105,19 @@ assert dials(LAUNCHERS[0], "--timeout 2s") == (0, False)
 for launcher in LAUNCHERS:
     prepare(("trap '' HUP", "sleep 1.9; rm lock"))
     assert dials(launcher) == (1, True), launcher
+
+# If dials' own terminal closes, so does the model's, and nothing is recommended. nohup prevents that.
+for reaction, exit_code in [(signal.SIG_DFL, -signal.SIGHUP), (signal.SIG_IGN, 0)]:
+    signal.signal(signal.SIGHUP, reaction)
+    prepare(HABITS[1], "touch waiting; read a")
+    command = [os.environ["PROGRAM"], "-s", "study.json", "--timeout", "3s", "sh", "model.sh"]
+    driver = subprocess.Popen(command, stdout=subprocess.PIPE, stderr=subprocess.PIPE, text=True)
+    while driver.poll() is None and not Path("waiting").exists():
+        time.sleep(0.01)
+    driver.send_signal(signal.SIGHUP)
+    printed = driver.communicate(timeout=60)
+    assert (driver.returncode, Path("lock").exists()) == (exit_code, False), printed
+    if exit_code != 0:
+        assert printed == ("", "trial 1: 12/8 gave delay 52 and wait 28\n"), printed
+        [pid] = Path("pids").read_text().split()
+        assert not Path(f"/proc/{pid}").exists()
