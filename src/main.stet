@@ -2,7 +2,9 @@
 import cli
 import exec
 import io
+import sockets
 import system
+import tasks
 import ./confirm
 import ./explore { explore }
 import ./history { Budget, Trial, bears_out, beats }
@@ -127,8 +129,11 @@ fn complain(exit_code: u8, message: Str) -> u8 {
   io.report(exit_code, "dials: {system.unquoted_line(message)}")
 }
 
+// After a SIGHUP every trial fails at once, which says nothing about its plan.
+fn shows_progress(options: Options) -> Bool { not options.quiet and not tasks.is_canceled() }
+
 fn show_progress(options: Options, number: Int, trial: Trial) {
-  if not options.quiet { io.print_error(report.trial_line(number, trial)) }
+  if shows_progress(options) { io.print_error(report.trial_line(number, trial)) }
 }
 
 fn warn_of_unchecked(study: Study) {
@@ -148,6 +153,13 @@ fn warn_of_unchecked(study: Study) {
 fn main() -> u8 {
   claim after exec.start returned :started(_) { exec.stop returned _ }
 
+  // If this program's terminal closes, the run is canceled, which closes the model's too.
+  (exit_code, received) = sockets.until_signal([:hup], 2s, run_study)
+  if received is some(signal) { Signals.exit_with_signal(signal) }
+  exit_code
+}
+
+fn run_study() -> u8 {
   options = cli.read<Options>("dials") catch e { return cli.report(e) }
   source = io.read(options.study.path()) catch e { return complain(exit_bad_input, "{e}") }
   study = Study.parse(source) catch e {
@@ -166,11 +178,12 @@ fn main() -> u8 {
     options.budget,
     (number, trial) => show_progress(options, number, trial),
   ) catch e {
+    if tasks.is_canceled() { return exit_in_doubt }
     return complain(exit_model_unusable, e.reason)
   }
 
   history = exploration.history
-  if not options.quiet {
+  if shows_progress(options) {
     io.print_error("confirming the best plans, each in a fresh session")
   }
 
@@ -180,6 +193,8 @@ fn main() -> u8 {
     history,
     (number, trial) => show_progress(options, number, trial),
   )
+  if tasks.is_canceled() { return exit_in_doubt }
+
   verdict = confirm.verdict(history, confirmations)
   if not verdict.recommended.is_empty() { warn_of_unchecked(study) }
 

@@ -107,7 +107,7 @@ fn Pty.show_reply(self) {
 // Closes the terminal, and kills the model if it takes no notice.
 pub fn Pty.hang_up(take self) {
   Net.close(@terminal.into_owner())
-  _ = tasks.limit_waits(undisturbed_grace, () => Exec.wait_without_reaping(@child))
+  _ = tasks.uncanceled(undisturbed_grace, () => Exec.wait_without_reaping(@child))
 
   // The kernel only signals the first process, which may be a script that's waiting for another.
   _ = exec.stop(@child, :hup, hang_up_grace - undisturbed_grace)
