@@ -9,8 +9,8 @@ None.
 3. A plan is only recommended if a fresh session of the model gave the same figures for it.
 4. The model never runs more trials than my budget.
 5. The search never tries a plan twice, so it never goes back to one that the model refused.
-6. The figures beside a plan are the model's figures for that plan, although only the values that change are retyped.
-7. No copy of the model is left running afterward.
+6. Within the limits that README.md gives, the figures or the refusal beside a plan are those that the model showed for it, although only the values that change are retyped.
+7. A model that tidies up promptly when a real terminal closes does so here too, and no copy of it is left running.
 8. With `checks_total`, the order of typing never gets a plan refused, whichever cycle the model loads or goes back to, and however it alters the greens, provided that they keep the minimums and fit its cycle.
 9. Whichever of the dialogue's optional fields I give, the model is only run on the cycle and greens of the plan being tried.
 10. Any answer beside one of my `also_try` plans is the model's answer for that very plan.

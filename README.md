@@ -149,6 +149,9 @@ Where the proofs stop:
 
 Only tested:
 - Decoding the study, filling in and typing its steps, reading figures and refusals from replies, and printing the results. These are compared with a model's own log, on generated junctions of three to five phases. The models refuse a plan or a single green, and then keep, roll back, reload or scramble their greens, or ask a question that may look like their prompt. Others check their total at each green, starting from any plan, or pause after a line that has a prompt in it, or crash, hang, flood the terminal or remember earlier runs. With generated ranges, they also refuse cycles, load or go back to other ones, and alter their greens at each. Generated `also_try` lists, with repeats, check that each entry gets its own line. Figures are also read from generated rows of whole numbers and decimals whose columns run together.
+- That a figure is read after any run of dots, and that one which overflows isn't replaced by another line's, on generated reports.
+- That terminal codes are read as described above. Generated lines that are rewritten are compared with a terminal emulator's.
+- That a model which unlocks when a real terminal closes does so here too, at a restart as well, and if the driver's own terminal closes.
 - That a wrong `also_try` plan is named by its place, with the reason, that one which was tried is never shown as `wasn't tried`, and that the search goes on from a good one.
 - That stopping a model leaves none of its processes running, and that none is left if the driver is interrupted or killed.
 - That the search only stops for lack of moves once it has tried, from each best plan, every one-second shift and the next allowed cycle each way, with each phase bearing the difference or with several sharing it. This is compared with a list of all the plans of small generated junctions.
