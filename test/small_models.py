@@ -438,8 +438,8 @@ Main  Walk  Vehicle delay  Pedestrian wait
 expect_results(dials("", UPDATES_IN_PLACE), ALL_FOUR_RECOMMENDED)
 
 
-def locking(trap, model):
-    return f"trap '{trap}' HUP\n[ -e lock ] && {{ echo LICENCE IN USE; exit 1; }}\ntouch lock{model}rm lock\n"
+def locking(trap, model, at_end="rm lock"):
+    return f"trap '{trap}' HUP\n[ -e lock ] && {{ echo LICENCE IN USE; exit 1; }}\ntouch lock{model}{at_end}\n"
 
 
 # It only unlocks at the end of its input, and is restarted after the question that follows its refusal.
@@ -462,4 +462,19 @@ assert not Path("lock").exists()
 
 # It catches SIGHUP, and prints a long log before it unlocks.
 expect_results(dials("", locking("seq 30000; rm lock; exit", printing())), ALL_FOUR_RECOMMENDED)
+assert not Path("lock").exists()
+
+# It's stuck in another program until the timeout, and then takes half a second to unlock.
+STUCK = printing('if [ $g1 = 10 ]; then sleep 30; else echo "DELAY $d"; fi')
+expect_results(dials("--timeout 2s", locking("sleep 0.5; rm lock; exit", STUCK, at_end="")), """\
+Tried 4 plans (0 refused, 1 unanswered), and 3 again to confirm.
+The search stopped because it had no untried move left.
+The starting plan 12/8 gave delay 52 and wait 28.
+
+Recommended greens in seconds, each confirmed in a fresh session:
+Main  Walk  Vehicle delay  Pedestrian wait
+  13     7             48               32
+  12     8             52               28
+  11     9             56               24
+""")
 assert not Path("lock").exists()
