@@ -3,14 +3,13 @@
 import itertools
 import json
 import os
-import pty
 import signal
 import subprocess
 import tempfile
 import time
+from concurrent.futures import ThreadPoolExecutor
 from pathlib import Path
 
-TOP = os.getcwd()
 STUDY = {
     "cycle": 30,
     "phases": [{"name": "Main", "green": 12, "min_green": 11, "gap": 5},
@@ -45,10 +44,21 @@ ANSWERS = "echo DELAY 56; echo WAIT 24"
 SECOND_PLANS = [ANSWERS, "echo ERROR; printf 'RETRY? '; read a", "echo DELAY unknown"]
 
 
+def for_each(*choices):
+    """Runs the check with every combination of the choices, a few at a time, since most of it is waiting."""
+    def run(check):
+        with ThreadPoolExecutor(4) as pool:
+            runs = [(case, pool.submit(check, *case)) for case in itertools.product(*choices)]
+        failures = [f"{case}: {run.exception()!r}" for case, run in runs if run.exception()]
+        assert not failures, "\n".join([*failures, f"{check.__name__}: {len(failures)} of {len(runs)} failed"])
+    return run
+
+
 def prepare(habit, second_plan=ANSWERS, **dialogue):
-    os.chdir(tempfile.mkdtemp(dir=TOP))
-    Path("study.json").write_text(json.dumps({**STUDY, "dialogue": {**STUDY["dialogue"], **dialogue}}))
-    Path("model.sh").write_text(f"""
+    """Returns a new folder that has the study and the model."""
+    folder = Path(tempfile.mkdtemp(dir="."))
+    (folder / "study.json").write_text(json.dumps({**STUDY, "dialogue": {**STUDY["dialogue"], **dialogue}}))
+    (folder / "model.sh").write_text(f"""
 [ -e lock ] && {{ echo LICENCE IN USE; exit 1; }}
 touch lock
 echo $$ >> pids
@@ -61,63 +71,75 @@ while printf 'OK> '; read cmd a b; do
 done
 {habit[1]}
 """)
+    return folder
 
 
-def unlocks_when_a_terminal_closes(launcher):
-    pid, terminal = pty.fork()
-    if pid == 0:
-        os.execvp("env", ["env", "--default-signal=HUP", "sh", "-c", launcher])
+def unlocks_when_a_terminal_closes(folder, launcher):
+    terminal, other_end = os.openpty()
+    command = ["setsid", "--ctty", "env", "--default-signal=HUP", "sh", "-c", launcher]
+    model = subprocess.Popen(command, cwd=folder, stdin=other_end, stdout=other_end, stderr=other_end)
+    os.close(other_end)
     while b">" not in os.read(terminal, 100):
         pass
     os.close(terminal)
-    os.waitpid(pid, 0)
+    model.wait()
     deadline = time.monotonic() + 5
-    while Path("lock").exists() and time.monotonic() < deadline:
+    while (folder / "lock").exists() and time.monotonic() < deadline:
         time.sleep(0.01)
-    return not Path("lock").exists()
+    return not (folder / "lock").exists()
 
 
-def dials(launcher, options=""):
-    """Returns the exit code, and whether the lock was left."""
+def start(folder, launcher, options=""):
     command = [os.environ["PROGRAM"], "-s", "study.json", *options.split(), "sh", "-c", launcher]
-    run = subprocess.run(command, capture_output=True, timeout=60)
-    assert not any(Path(f"/proc/{pid}").exists() for pid in Path("pids").read_text().split()), run
-    return run.returncode, Path("lock").exists()
+    return subprocess.Popen(command, cwd=folder, stdout=subprocess.PIPE, stderr=subprocess.PIPE, text=True)
 
 
-for habit, launcher in itertools.product(HABITS, LAUNCHERS):
-    prepare(habit)
-    assert unlocks_when_a_terminal_closes(launcher), (habit, launcher)
-    for second_plan in SECOND_PLANS:
-        prepare(habit, second_plan)
-        assert dials(launcher) == (0, False), (habit, launcher, second_plan)
+def finish(folder, driver, exit_code=0, is_locked=False):
+    """Checks how the run ends, and that no copy of the model is left. Returns what it printed."""
+    printed = driver.communicate(timeout=60)
+    assert (driver.returncode, (folder / "lock").exists()) == (exit_code, is_locked), (driver.returncode, printed)
+    assert not any(Path(f"/proc/{pid}").exists() for pid in (folder / "pids").read_text().split()), printed
+    return printed
 
-# It unlocks if the study doesn't fit its first prompt or its first report, too.
-for mistake in [{"prompt": "READY>"}, {"pedestrian_wait": ["PEDS #"]}]:
-    prepare(HABITS[0], **mistake)
-    assert dials(LAUNCHERS[0], "--timeout 2s") == (3, False), mistake
 
-# A script can't run its trap until the program that it's stuck in has been signaled as well.
-prepare(("trap 'rm lock; exit' HUP", "rm lock"), "sleep 30")
-assert dials(LAUNCHERS[0], "--timeout 2s") == (0, False)
+def dials(folder, launcher, options="", **ending):
+    finish(folder, start(folder, launcher, options), **ending)
 
-# One that takes more than its second is killed.
-for launcher in LAUNCHERS:
-    prepare(("trap '' HUP", "sleep 1.9; rm lock"))
-    assert dials(launcher) == (1, True), launcher
 
-# If dials' own terminal closes, so does the model's, and nothing is recommended. nohup prevents that.
-for reaction, exit_code in [(signal.SIG_DFL, -signal.SIGHUP), (signal.SIG_IGN, 0)]:
-    signal.signal(signal.SIGHUP, reaction)
-    prepare(HABITS[1], "touch waiting; read a")
-    command = [os.environ["PROGRAM"], "-s", "study.json", "--timeout", "3s", "sh", "model.sh"]
-    driver = subprocess.Popen(command, stdout=subprocess.PIPE, stderr=subprocess.PIPE, text=True)
-    while driver.poll() is None and not Path("waiting").exists():
+def hang_up_once_waiting(folder, driver):
+    while driver.poll() is None and not (folder / "waiting").exists():
         time.sleep(0.01)
     driver.send_signal(signal.SIGHUP)
-    printed = driver.communicate(timeout=60)
-    assert (driver.returncode, Path("lock").exists()) == (exit_code, False), printed
+
+
+@for_each(HABITS, LAUNCHERS)
+def unlocks_as_on_a_real_terminal(habit, launcher):
+    assert unlocks_when_a_terminal_closes(prepare(habit), launcher)
+    for second_plan in SECOND_PLANS:
+        dials(prepare(habit, second_plan), launcher)
+
+
+@for_each([{"prompt": "READY>"}, {"pedestrian_wait": ["PEDS #"]}])
+def unlocks_if_the_study_does_not_fit(mistake):
+    dials(prepare(HABITS[0], **mistake), LAUNCHERS[0], "--timeout 2s", exit_code=3)
+
+
+# A script can't run its trap until the program that it's stuck in has been signaled as well.
+dials(prepare(("trap 'rm lock; exit' HUP", "rm lock"), "sleep 30"), LAUNCHERS[0], "--timeout 2s")
+
+
+@for_each(LAUNCHERS)
+def is_killed_if_it_takes_too_long(launcher):
+    dials(prepare(("trap '' HUP", "sleep 1.9; rm lock")), launcher, exit_code=1, is_locked=True)
+
+
+# If dials' own terminal closes, so does the model's, and nothing is recommended. nohup prevents that.
+for reaction, exit_code in [(signal.SIG_IGN, 0), (signal.SIG_DFL, -signal.SIGHUP)]:
+    signal.signal(signal.SIGHUP, reaction)
+    folder = prepare(HABITS[1], "touch waiting; read a")
+    driver = start(folder, LAUNCHERS[0], "--timeout 3s")
+    hang_up_once_waiting(folder, driver)
+    printed = finish(folder, driver, exit_code)
     if exit_code != 0:
         assert printed == ("", "trial 1: 12/8 gave delay 52 and wait 28\n"), printed
-        [pid] = Path("pids").read_text().split()
-        assert not Path(f"/proc/{pid}").exists()
+        assert len((folder / "pids").read_text().split()) == 1
