@@ -67,3 +67,24 @@ test "a model that ignores the hang-up is killed after a second" {
   expect Exec.signals == [:hup, :cont, :kill]
   expect Clock.monotonic() - began == 1s
 }
+
+test "a model isn't killed within a second of its last SIGHUP" {
+  sim.set_max_delay(0ms)
+  Exec.register("model", Script { steps: [:sleep(1h)], ignores_signals: true })
+  var hang_ups = 0, last_hang_up = Clock.monotonic()
+  _ = tasks.all(
+    () => {
+      while not Exec.signals.has(:kill) {
+        looked = Clock.monotonic()
+        _ = tasks.sleep(1ms)
+        count = Exec.signals.count(signal => signal is :hup)
+        if count > hang_ups { last_hang_up = looked }
+        hang_ups = count
+      }
+    },
+    () => Pty.start(Launch { command: exec.any_program("model"), timeout: 5s }).hang_up(),
+  )
+
+  expect hang_ups > 0
+  expect Clock.monotonic() - last_hang_up >= 1s
+}

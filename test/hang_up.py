@@ -10,6 +10,8 @@ import time
 from concurrent.futures import ThreadPoolExecutor
 from pathlib import Path
 
+signal.signal(signal.SIGHUP, signal.SIG_DFL)  # The driver would inherit a signal that's ignored here.
+
 STUDY = {
     "cycle": 30,
     "phases": [{"name": "Main", "green": 12, "min_green": 11, "gap": 5},
@@ -38,6 +40,9 @@ HABITS = [
 
 # It's run directly, by a script that the hang-up ends, or by one that waits for it.
 LAUNCHERS = ["exec sh model.sh", "sh model.sh; exit", "trap 'kill -HUP $!; wait; exit' HUP; sh model.sh <&1 & wait"]
+
+# A closed terminal's SIGHUP doesn't get past this one.
+SHIELD = "trap : HUP; sh model.sh"
 
 # What it does with the second plan: answer it, or something that gets it restarted.
 ANSWERS = "echo DELAY 56; echo WAIT 24"
@@ -126,6 +131,18 @@ def unlocks_if_the_study_does_not_fit(mistake):
 
 # A script can't run its trap until the program that it's stuck in has been signaled as well.
 dials(prepare(("trap 'rm lock; exit' HUP", "rm lock"), "sleep 30"), LAUNCHERS[0], "--timeout 2s")
+
+
+# It then has a second, of which this leaves some spare for a busy machine.
+@for_each([*LAUNCHERS, SHIELD])
+def has_time_to_unlock_after_being_stuck(launcher):
+    habit = ("trap 'trap - HUP; sleep 0.6 && rm lock; exit' HUP", "sleep 0.1; rm lock")
+    dials(prepare(habit, "sleep 30"), launcher, "--timeout 2s")
+
+    folder = prepare(habit, "sh -c 'touch waiting; sleep 30'")
+    driver = start(folder, launcher)
+    hang_up_once_waiting(folder, driver)
+    finish(folder, driver, -signal.SIGHUP)
 
 
 @for_each(LAUNCHERS)
