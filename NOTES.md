@@ -42,5 +42,5 @@ None.
 - For a pattern with a `*` before its `#`, a figure that's left on the line is a word that's a figure by itself, or in the form that the pattern gives its own, as `0.9s` is for `#s`. Such a line doesn't count as a second match.
 - Times in a study are whole seconds, of at most a day. A reply of over 16 MiB is given up on.
 - The model gets a terminal of 1,000 rows and 250 columns, with TERM=dumb.
-- Every session ends with its terminal being closed. The model and whatever it started then have a second to end, and are killed after that. If any is still running after three quarters of it, the model's process group gets another SIGHUP, since a script can't tidy up while it's waiting for a program that's stuck.
+- Every session ends with its terminal being closed. The model and whatever it started then have two seconds to end, and are killed after that. If any is still running after the first, the model's process group gets another SIGHUP, since a script can't tidy up while it's waiting for a program that's stuck.
 - Ctrl-C ends the run with no recommendations, since none has been confirmed. The model isn't given its `quit` steps. It gets the same signal, and two seconds to end. SIGHUP ends the run too, but closes the model's terminal in the usual way.

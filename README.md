@@ -77,7 +77,7 @@ The `dialogue` has these fields, of which those in brackets may be left out:
 | (`set_cycle`) | The steps that change the cycle, with `{seconds}`, or `[]` if the model adds up its own cycle. A range needs it. With or without one, it's typed in a new session, after a refusal, and when the cycle changes. A refusal of it only refuses that plan |
 | (`cycle_alters_greens`) | `true` if typing a cycle disturbs the greens. They're then all typed after it |
 | `run` | The steps that make the model report |
-| (`quit`) | The steps that end it. After those, or without them at a restart, its terminal is closed, as a real one would be: it gets SIGHUP, its input ends, and printing fails. It then has a second to tidy up before it's killed |
+| (`quit`) | The steps that end it. After those, or without them at a restart, its terminal is closed, as a real one would be: it gets SIGHUP, its input ends, and printing fails. It then has two seconds to tidy up before it's killed |
 | `refusals` | Phrases that only appear when the model refuses a value or a plan |
 | (`after_refusal`) | Questions that it may ask after refusing, such as `TRY AGAIN (Y/N)?`. They follow the same rules as prompts, including `exact_prompts`. If a reply has a refusal and ends with one, the wait ends, nothing is typed in answer, and the model is restarted. A question that you leave out can cost the whole timeout, or if it's the same as `prompt`, be taken for that |
 | `vehicle_delay`, `pedestrian_wait` | Patterns for figures in the report. If there are several, the figures are added |

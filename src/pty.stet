@@ -11,10 +11,10 @@ import ./row
 const max_reply_bytes = 16 << 20
 
 // How long the model has to tidy up after its terminal hangs up, before it's killed.
-const hang_up_grace = 1s
+pub const hang_up_grace = 2s
 
 // For this much of that time it gets no other signal, which could interrupt its tidying up.
-const undisturbed_grace = 750ms
+const undisturbed_grace = 1s
 
 pub data Launch { command: Command, timeout: Duration, shows_dialogue: Bool = false }
 

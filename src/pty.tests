@@ -59,13 +59,13 @@ test "the timeout covers the whole reply" {
   expect pty.wait_for_prompt() fails :timed_out
 }
 
-test "a model that ignores the hang-up is killed after a second" {
+test "a model that ignores the hang-up is killed after two seconds" {
   sim.set_max_delay(0ms)
   began = Clock.monotonic()
   Exec.register("model", Script { steps: [:sleep(1h)], ignores_signals: true })
   Pty.start(Launch { command: exec.any_program("model"), timeout: 5s }).hang_up()
   expect Exec.signals == [:hup, :cont, :kill]
-  expect Clock.monotonic() - began == 1s
+  expect Clock.monotonic() - began == 2s
 }
 
 test "a model isn't killed within a second of its last SIGHUP" {

@@ -147,7 +147,7 @@ def has_time_to_unlock_after_being_stuck(launcher):
 
 @for_each(LAUNCHERS)
 def is_killed_if_it_takes_too_long(launcher):
-    dials(prepare(("trap '' HUP", "sleep 1.9; rm lock")), launcher, exit_code=1, is_locked=True)
+    dials(prepare(("trap '' HUP", "sleep 2.9; rm lock")), launcher, exit_code=1, is_locked=True)
 
 
 # If dials' own terminal closes, so does the model's, and nothing is recommended. nohup prevents that.
