@@ -1,10 +1,11 @@
 #!/usr/bin/env python3
-"""Checks that each model which unlocks when a real terminal closes does so under dials too."""
+"""Checks that each model which unlocks on SIGHUP, or when a real terminal closes, does so under dials."""
 import itertools
 import json
 import os
 import signal
 import subprocess
+import sys
 import tempfile
 import time
 from concurrent.futures import ThreadPoolExecutor
@@ -38,11 +39,28 @@ HABITS = [
     ("rm -f pipe; mkfifo pipe; setsid sh -c 'cat pipe; sleep 0.1; rm lock' & exec 3> pipe", ""),
 ]
 
+# These only unlock on SIGHUP, and exit at once if their input ends first.
+TRAPS = [
+    ("trap 'rm lock; exit' HUP", ""),
+    ("trap 'seq 30000 && rm lock; exit' HUP", ""),
+    ("trap 'trap - HUP; sleep 0.4 && rm lock; exit' HUP", ""),
+    ("sleep 30 & trap 'trap - HUP; sleep 0.4 && echo BYE && rm lock; kill $!; exit' HUP", ""),
+]
+
+# So do these, in ways that a script can't.
+PYTHON_HANDLERS = [
+    "signal.signal(signal.SIGHUP, unlock)",
+    "signal.pthread_sigmask(signal.SIG_BLOCK, [signal.SIGHUP]); "
+    "threading.Thread(target=lambda: unlock(signal.sigwait([signal.SIGHUP])), daemon=True).start()",
+]
+
 # It's run directly, by a script that the hang-up ends, or by one that waits for it.
 LAUNCHERS = ["exec sh model.sh", "sh model.sh; exit", "trap 'kill -HUP $!; wait; exit' HUP; sh model.sh <&1 & wait"]
 
 # A closed terminal's SIGHUP doesn't get past this one.
 SHIELD = "trap : HUP; sh model.sh"
+
+ALL_LAUNCHERS = [*LAUNCHERS, SHIELD, "trap '' HUP; env --default-signal=HUP sh model.sh; exit", f"sh -c '{SHIELD}'; exit"]
 
 # What it does with the second plan: answer it, or something that gets it restarted.
 ANSWERS = "echo DELAY 56; echo WAIT 24"
@@ -56,6 +74,7 @@ def for_each(*choices):
             runs = [(case, pool.submit(check, *case)) for case in itertools.product(*choices)]
         failures = [f"{case}: {run.exception()!r}" for case, run in runs if run.exception()]
         assert not failures, "\n".join([*failures, f"{check.__name__}: {len(failures)} of {len(runs)} failed"])
+        return check
     return run
 
 
@@ -75,6 +94,25 @@ while printf 'OK> '; read cmd a b; do
   esac
 done
 {habit[1]}
+""")
+    return folder
+
+
+def prepare_in_python(handler):
+    folder = prepare(("", ""))
+    (folder / "model.sh").write_text(f"echo $$ >> pids; exec '{sys.executable}' -S model.py")
+    (folder / "model.py").write_text(f"""
+import os, signal, threading, time
+def unlock(*_):
+    time.sleep(0.05)
+    print("BYE", flush=True)
+    os.remove("lock")
+    os._exit(0)
+{handler}
+open("lock", "x").close()
+while True:
+    if input("OK> ") == "RUN":
+        print("DELAY 52", "WAIT 28", sep=os.linesep)
 """)
     return folder
 
@@ -124,6 +162,37 @@ def unlocks_as_on_a_real_terminal(habit, launcher):
         dials(prepare(habit, second_plan), launcher)
 
 
+# Here a process that does the unlocking would die of a SIGHUP, which a real terminal spares it.
+@for_each([
+    (("", "sleep 0.4 && rm lock"), SHIELD),
+    *[(("rm -f pipe; mkfifo pipe; { cat pipe; rm lock; } & exec 3> pipe; trap 'exec 3>&-; wait; exit' HUP", "sleep 0.1"), launcher)
+      for launcher in [LAUNCHERS[0], LAUNCHERS[2]]],
+    *[((HABITS[4][0] + "; trap exit HUP", ""), launcher) for launcher in [*LAUNCHERS, SHIELD]],
+])
+def unlocks_if_left_unsignaled(case):
+    unlocks_as_on_a_real_terminal(*case)
+
+
+@for_each(TRAPS, ALL_LAUNCHERS, SECOND_PLANS)
+def unlocks_on_sighup(habit, launcher, second_plan):
+    dials(prepare(habit, second_plan), launcher)
+
+
+@for_each(PYTHON_HANDLERS, ALL_LAUNCHERS)
+def unlocks_in_a_handler(handler, launcher):
+    dials(prepare_in_python(handler), launcher)
+
+
+# The quickest of a few runs counts, since the machine may be busy. Each has three sessions.
+@for_each([HABITS[0], *TRAPS[:2]], LAUNCHERS[:2])
+def is_not_kept_waiting(habit, launcher):
+    def seconds():
+        began = time.monotonic()
+        dials(prepare(habit), launcher)
+        return time.monotonic() - began
+    assert any(seconds() < 0.6 for _ in range(10))
+
+
 @for_each([{"prompt": "READY>"}, {"pedestrian_wait": ["PEDS #"]}])
 def unlocks_if_the_study_does_not_fit(mistake):
     dials(prepare(HABITS[0], **mistake), LAUNCHERS[0], "--timeout 2s", exit_code=3)
@@ -148,6 +217,14 @@ def has_time_to_unlock_after_being_stuck(launcher):
 @for_each(LAUNCHERS)
 def is_killed_if_it_takes_too_long(launcher):
     dials(prepare(("trap '' HUP", "sleep 2.9; rm lock")), launcher, exit_code=1, is_locked=True)
+
+
+@for_each([HABITS[0], *TRAPS], ALL_LAUNCHERS)
+def unlocks_if_dials_gets_sighup(habit, launcher):
+    folder = prepare(habit, ": > waiting; read a")
+    driver = start(folder, launcher)
+    hang_up_once_waiting(folder, driver)
+    finish(folder, driver, -signal.SIGHUP)
 
 
 # If dials' own terminal closes, so does the model's, and nothing is recommended. nohup prevents that.
