@@ -7,6 +7,7 @@ import system
 import tasks
 import ./confirm
 import ./explore { explore }
+import ./hang_up
 import ./history { Budget, Trial, bears_out, beats }
 import ./plan { Plan, is_allowed, is_same_junction }
 import ./pty { Launch }
@@ -154,7 +155,7 @@ fn main() -> u8 {
   claim after exec.start returned :started(_) { exec.stop returned _ }
 
   // If this program's terminal closes, the run is canceled, which closes the model's too.
-  (exit_code, received) = sockets.until_signal([:hup], pty.hang_up_grace + 1s, run_study)
+  (exit_code, received) = sockets.until_signal([:hup], hang_up.kill_everything + 1s, run_study)
   if received is some(signal) { Signals.exit_with_signal(signal) }
   exit_code
 }

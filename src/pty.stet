@@ -4,17 +4,12 @@ import exec
 import io
 import net
 import tasks
+import ./hang_up
 import ./printout { Printout }
 import ./row
 
 // This only stops a model that's stuck in a printing loop from filling the memory.
 const max_reply_bytes = 16 << 20
-
-// How long the model has to tidy up after its terminal hangs up, before it's killed.
-pub const hang_up_grace = 2s
-
-// For this much of that time it gets no other signal, which could interrupt its tidying up.
-const undisturbed_grace = 1s
 
 pub data Launch { command: Command, timeout: Duration, shows_dialogue: Bool = false }
 
@@ -35,8 +30,8 @@ pub fn Pty.start(launch: Launch) -> Pty {
     input: :terminal,
     output: :terminal,
     error: :terminal,
-    group: :tree(hang_up_grace),  // The model may be a script that runs the real program.
-    rows: 1000,                   // A large terminal keeps it from paging or wrapping a report.
+    group: :tree(hang_up.kill_everything),  // The model may be a script that runs the real program.
+    rows: 1000,  // A large terminal keeps it from paging or wrapping a report.
     columns: row.width,
     settings: [exec.EnvVar { name: "TERM", value: "dumb" }],
   }
@@ -104,11 +99,5 @@ fn Pty.show_reply(self) {
   for line in @reply().lines() { io.print_error("model | {line}") }
 }
 
-// Closes the terminal, and kills the model if it takes no notice.
-pub fn Pty.hang_up(take self) {
-  Net.close(@terminal.into_owner())
-  _ = tasks.uncanceled(undisturbed_grace, () => Exec.wait_without_reaping(@child))
-
-  // The kernel only signals the first process, which may be a script that's waiting for another.
-  _ = exec.stop(@child, :hup, hang_up_grace - undisturbed_grace)
-}
+// Signals the model and closes its terminal, and kills it if it takes no notice.
+pub fn Pty.hang_up(take self) { hang_up.end_model(@child, @terminal) }

@@ -1,7 +1,9 @@
 import exec { FakeExec, FakeStreams, Script, ScriptStep, Scripts }
 import sim
+import system { FakeDisk }
 
 with Exec, Scripts = FakeExec.new(), Net = FakeStreams.new()
+with Fs, Disk, FileInfo, FileControl = FakeDisk.new()
 
 fn started(steps: [ScriptStep]) -> Pty {
   Exec.register("model", Script { steps })
@@ -64,7 +66,7 @@ test "a model that ignores the hang-up is killed after two seconds" {
   began = Clock.monotonic()
   Exec.register("model", Script { steps: [:sleep(1h)], ignores_signals: true })
   Pty.start(Launch { command: exec.any_program("model"), timeout: 5s }).hang_up()
-  expect Exec.signals == [:hup, :cont, :kill]
+  expect Exec.signals == [:hup, :hup, :cont, :cont, :kill]
   expect Clock.monotonic() - began == 2s
 }
 

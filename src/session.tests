@@ -1,8 +1,10 @@
 import exec { FakeExec, FakeStreams, Script, ScriptStep, Scripts }
+import system { FakeDisk }
 import ./plan { Direction }
 import ./samples { fixed_plan, range_json, study_json }
 
 with Exec, Scripts = FakeExec.new(), Net = FakeStreams.new()
+with Fs, Disk, FileInfo, FileControl = FakeDisk.new()
 
 // Opens a session with a model that gives these replies to the lines after the opening.
 fn opened(replies: [Str], source: Str = study_json) -> Session {

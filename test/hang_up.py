@@ -52,6 +52,14 @@ PYTHON_HANDLERS = [
     "signal.signal(signal.SIGHUP, unlock)",
     "signal.pthread_sigmask(signal.SIG_BLOCK, [signal.SIGHUP]); "
     "threading.Thread(target=lambda: unlock(signal.sigwait([signal.SIGHUP])), daemon=True).start()",
+    # A signal can go unnoticed between a prompt and its read. This one makes that moment longer.
+    """
+def input(prompt, read=input):
+    signal.signal(signal.SIGHUP, lambda *_: None)
+    print(prompt, end="", flush=True)
+    sum(range(200_000))
+    signal.signal(signal.SIGHUP, unlock)
+    return read()""",
 ]
 
 # It's run directly, by a script that the hang-up ends, or by one that waits for it.
@@ -60,7 +68,13 @@ LAUNCHERS = ["exec sh model.sh", "sh model.sh; exit", "trap 'kill -HUP $!; wait;
 # A closed terminal's SIGHUP doesn't get past this one.
 SHIELD = "trap : HUP; sh model.sh"
 
-ALL_LAUNCHERS = [*LAUNCHERS, SHIELD, "trap '' HUP; env --default-signal=HUP sh model.sh; exit", f"sh -c '{SHIELD}'; exit"]
+ALL_LAUNCHERS = [
+    *LAUNCHERS,
+    SHIELD,
+    f"sh -c '{SHIELD}'; exit",
+    "trap '' HUP; env --default-signal=HUP sh model.sh; exit",
+    "setsid sh model.sh; exit",
+]
 
 # What it does with the second plan: answer it, or something that gets it restarted.
 ANSWERS = "echo DELAY 56; echo WAIT 24"
