@@ -241,6 +241,20 @@ def unlocks_if_dials_gets_sighup(habit, launcher):
     finish(folder, driver, -signal.SIGHUP)
 
 
+# That may come at any moment, such as when a copy of the model is being started or ended.
+@for_each([HABITS[0], TRAPS[0]], LAUNCHERS[:2], range(200))
+def unlocks_whenever_dials_gets_sighup(habit, launcher, moment):
+    folder = prepare(habit)
+    model = folder / "model.sh"
+    model.write_text(habit[0] + model.read_text())  # Its trap has to be set before it takes the lock.
+    (folder / "pids").touch()
+    driver = start(folder, launcher)
+    time.sleep(moment / 10_000)
+    driver.send_signal(signal.SIGHUP)
+    had_finished = driver.wait(timeout=60) == 0
+    finish(folder, driver, 0 if had_finished else -signal.SIGHUP)
+
+
 # If dials' own terminal closes, so does the model's, and nothing is recommended. nohup prevents that.
 for reaction, exit_code in [(signal.SIG_IGN, 0), (signal.SIG_DFL, -signal.SIGHUP)]:
     signal.signal(signal.SIGHUP, reaction)
