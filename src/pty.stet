@@ -36,7 +36,9 @@ pub fn Pty.start(launch: Launch) -> Pty {
     settings: [exec.EnvVar { name: "TERM", value: "dumb" }],
   }
 
-  child = match exec.start(launch.command, options) {
+  // Canceling a start would kill a model that may already have taken its lock.
+  if tasks.is_canceled() { fail PtyError.not_started("the run was canceled") }
+  child = match tasks.uncanceled(forever, () => exec.start(launch.command, options)) {
     :started(started) => started
     :not_runnable => fail PtyError.not_started("it's missing, or isn't a program")
     :failed(cause) => fail PtyError.not_started("{cause}")
