@@ -84,7 +84,7 @@ SECOND_PLANS = [ANSWERS, "echo ERROR; printf 'RETRY? '; read a", "echo DELAY unk
 def for_each(*choices):
     """Runs the check with every combination of the choices, a few at a time, since most of it is waiting."""
     def run(check):
-        with ThreadPoolExecutor(4) as pool:
+        with ThreadPoolExecutor(8) as pool:
             runs = [(case, pool.submit(check, *case)) for case in itertools.product(*choices)]
         failures = [f"{case}: {run.exception()!r}" for case, run in runs if run.exception()]
         assert not failures, "\n".join([*failures, f"{check.__name__}: {len(failures)} of {len(runs)} failed"])

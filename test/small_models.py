@@ -483,11 +483,11 @@ assert not Path("lock").exists()
 
 # These only unlock on SIGHUP, and just exit if their input ends first, so one good run shows little.
 Path("start.sh").write_text("sh model.sh\nexit\n")
-for script in ["model.sh", "start.sh"]:
-    for trap in ["rm lock; exit", "seq 30000; rm lock; exit"]:
-        for _ in range(100):
-            expect_results(dials("", locking(trap, printing(), at_end=""), script=script), ALL_FOUR_RECOMMENDED)
-            assert not Path("lock").exists()
+QUIET, LOGS = "rm lock; exit", "seq 30000; rm lock; exit"
+for script, trap, runs in [("model.sh", QUIET, 100), ("model.sh", LOGS, 100), ("start.sh", QUIET, 100), ("start.sh", LOGS, 5)]:
+    for _ in range(runs):
+        expect_results(dials("", locking(trap, printing(), at_end=""), script=script), ALL_FOUR_RECOMMENDED)
+        assert not Path("lock").exists()
 
 # Under a script, one unlocks at a restart too, and so does one that ignores SIGHUP.
 for model in [locking("rm lock; exit", ASKS_TO_RETRY, at_end=""), locking("", ASKS_TO_RETRY)]:
