@@ -10,7 +10,7 @@ None.
 4. The model never runs more trials than my budget.
 5. The search never tries a plan twice, so it never goes back to one that the model refused.
 6. Within the limits that README.md gives, the figures or the refusal beside a plan are those that the model showed for it, although only the values that change are retyped.
-7. A model that tidies up promptly when a real terminal closes does so here too, and no copy of it is left running.
+7. Within the limits that README.md gives, a model that tidies up promptly on SIGHUP does so every time that a session ends, whether it's run directly or by a script. So does one that ignores SIGHUP and tidies up when its input ends, or that does so promptly when a real terminal closes. No copy of the model is left running.
 8. With `checks_total`, the order of typing never gets a plan refused, whichever cycle the model loads or goes back to, and however it alters the greens, provided that they keep the minimums and fit its cycle.
 9. Whichever of the dialogue's optional fields I give, the model is only run on the cycle and greens of the plan being tried.
 10. Any answer beside one of my `also_try` plans is the model's answer for that very plan.
@@ -42,5 +42,4 @@ None.
 - For a pattern with a `*` before its `#`, a figure that's left on the line is a word that's a figure by itself, or in the form that the pattern gives its own, as `0.9s` is for `#s`. Such a line doesn't count as a second match.
 - Times in a study are whole seconds, of at most a day. A reply of over 16 MiB is given up on.
 - The model gets a terminal of 1,000 rows and 250 columns, with TERM=dumb.
-- Every session ends with its terminal being closed. The model and whatever it started then have two seconds to end, and are killed after that. If any is still running after the first, the model's process group gets another SIGHUP, since a script can't tidy up while it's waiting for a program that's stuck.
-- Ctrl-C ends the run with no recommendations, since none has been confirmed. The model isn't given its `quit` steps. It gets the same signal, and two seconds to end. SIGHUP ends the run too, but closes the model's terminal in the usual way.
+- Ctrl-C ends the run with no recommendations, since none has been confirmed. The model isn't given its `quit` steps. It gets the same signal, and two seconds to end. SIGHUP ends the run too, but ends the model's session in the usual way.

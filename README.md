@@ -77,7 +77,7 @@ The `dialogue` has these fields, of which those in brackets may be left out:
 | (`set_cycle`) | The steps that change the cycle, with `{seconds}`, or `[]` if the model adds up its own cycle. A range needs it. With or without one, it's typed in a new session, after a refusal, and when the cycle changes. A refusal of it only refuses that plan |
 | (`cycle_alters_greens`) | `true` if typing a cycle disturbs the greens. They're then all typed after it |
 | `run` | The steps that make the model report |
-| (`quit`) | The steps that end it. After those, or without them at a restart, its terminal is closed, as a real one would be: it gets SIGHUP, its input ends, and printing fails. It then has two seconds to tidy up before it's killed |
+| (`quit`) | The steps that end it. After those, or without them at a restart, it gets SIGHUP and its terminal is closed, as [described below](#how-a-session-ends) |
 | `refusals` | Phrases that only appear when the model refuses a value or a plan |
 | (`after_refusal`) | Questions that it may ask after refusing, such as `TRY AGAIN (Y/N)?`. They follow the same rules as prompts, including `exact_prompts`. If a reply has a refusal and ends with one, the wait ends, nothing is typed in answer, and the model is restarted. A question that you leave out can cost the whole timeout, or if it's the same as `prompt`, be taken for that |
 | `vehicle_delay`, `pedestrian_wait` | Patterns for figures in the report. If there are several, the figures are added |
@@ -85,7 +85,7 @@ The `dialogue` has these fields, of which those in brackets may be left out:
 | (`cycle_used`) | A pattern for the cycle that the report says it used. A wrong one leaves the trial unanswered. If a study has a range, and a plan is recommended without it, a line on standard error says that too |
 | (`checks_total`) | `true` if the model refuses a green that takes its total over the cycle, or a cycle that's shorter than the greens and gaps that it holds. In a new session or after a refusal, every green is then set to its `min_green` before the plan's cycle and greens are typed. With `cycle_alters_greens`, that's done after each cycle too. The model has to take those minimums, since a refusal of one counts as a refusal of the plan |
 
-A step is a line to `type`, and the prompt to wait `until` if that isn't the usual one. The last step of `opening`, `set_green`, `set_cycle` and `run` has to lead back to the usual one.
+A step is a line to `type`, and the prompt to wait `until` if that isn't the usual one. The last step of `opening`, `set_green`, `set_cycle` and `run` has to lead back to the usual one. A model with no echo can't be driven if a command begins with its prompt, as `*SET` does with `*`: the prompt is taken for the echo, and the wait runs out of time.
 
 A pattern is some words from one line, with `#` for the figure and `*` for any other word. It has to match exactly once. Words are separated by any amount of space, `=` or `:`. A time such as `1:30` is one word, unless the pattern has its first part, as `ARM 1: #` does. If a model only reports queues, add up the mean queue on each arm, which is the vehicle-hours of delay in an hour. For the demo, that would be:
 
@@ -115,6 +115,27 @@ These ways of rewriting the screen aren't followed, so a figure that's updated b
 - **Printing straight after a carriage return.** That starts a new line, since some models end their lines that way. If the label is printed again, the pattern matches twice, and the trial is unanswered. A carriage return that's followed by a move or an erasure, such as `ESC[K`, does rewrite its line.
 - **Going back over a line that has wrapped,** after 250 columns, or over characters that aren't one column wide.
 - **Insert mode, invisible text, and the codes that repeat a character, or set or count tab stops.**
+
+## How a session ends
+A model may have to tidy up, as by releasing its license lock. So after any `quit` steps, at a restart, and if `dials` itself gets SIGHUP, it goes through these stages, and moves on as soon as the model and all that it started have ended. The *first process* is the one on your command line. A process *listens* if it catches or blocks SIGHUP, which `dials` reads in /proc. A model that's busy is first given up to 0.1 s to come to rest.
+
+| Time | What happens |
+|-|-|
+| 0 | The first process gets SIGHUP. If that kills it, as it does a plain script, Linux signals the programs that it was running. The terminal stays open, and what's printed is discarded |
+| 0.1 s | Any listener that this wouldn't reach gets SIGHUP. It has been paused until now, so that it only sees one, even if a script passes its own on |
+| By 0.75 s | The terminal closes: the input ends, printing fails, and the first process gets another SIGHUP. That's at 0.01 s if nothing listens. It's at 0.25 s if a process that doesn't listen is still running, unless one has meanwhile started, or changed what it does with SIGHUP |
+| 1 s | Everything that's left gets SIGHUP, including any program that the model is stuck waiting for. This begins at 0.9 s if a listener has to be paused again |
+| 2 s | Everything that's left is killed |
+
+So a helper that never ends adds up to two seconds to each session, and a trap that takes over 0.75 s may be run twice. These ways of unlocking can't be served along with the others:
+- **One that's still under way when the terminal closes, and can't survive that,** because it fails if it can't print, exits as soon as its input ends, or is stopped by a second SIGHUP. A script that's stuck in another program may only run its trap after the terminal has closed, so the trap mustn't depend on printing, as it would under `set -e`.
+- **One that's still under way at 1 s, and can't survive SIGHUP.** A model that only begins when its input ends may have as little as 0.15 s before that, if it or another of its processes listens.
+- **One that needs a listener not to be signaled,** such as a model or a helper that catches SIGHUP just to exit, and only unlocks at the end of its input.
+- **One that needs a process which SIGHUP kills,** if that's the first process or is run by a plain script, as when a real terminal closes.
+
+If `dials` gets SIGHUP while a script that survives it is starting the model, a model that isn't listening within 0.1 s may see its input end before its own SIGHUP.
+
+Ctrl-C and SIGTERM are just passed on, so a model that doesn't unlock on that signal stays locked.
 
 ## What's proved, and what's tested
 A trial here is one plan put to the model, along with its answer as the driver read it.
@@ -151,7 +172,7 @@ Only tested:
 - Decoding the study, filling in and typing its steps, reading figures and refusals from replies, and printing the results. These are compared with a model's own log, on generated junctions of three to five phases. The models refuse a plan or a single green, and then keep, roll back, reload or scramble their greens, or ask a question that may look like their prompt. Others check their total at each green, starting from any plan, or pause after a line that has a prompt in it, or crash, hang, flood the terminal or remember earlier runs. With generated ranges, they also refuse cycles, load or go back to other ones, and alter their greens at each. Generated `also_try` lists, with repeats, check that each entry gets its own line. Figures are also read from generated rows of whole numbers and decimals whose columns run together.
 - That a figure is read after any run of dots, and that one which overflows isn't replaced by another line's, on generated reports.
 - That terminal codes are read as described above. Generated lines that are rewritten are compared with a terminal emulator's.
-- That a model which unlocks when a real terminal closes does so here too, at a restart as well, and if the driver's own terminal closes.
+- That a model unlocks as described above, whether on SIGHUP or at the end of its input, and whether it's run directly or by six kinds of script. That includes restarts, stuck models, and a SIGHUP to the driver at 200 moments of a run. The models that would show a race get 100 runs each, and others are compared with a real terminal that closes.
 - That a wrong `also_try` plan is named by its place, with the reason, that one which was tried is never shown as `wasn't tried`, and that the search goes on from a good one.
 - That stopping a model leaves none of its processes running, and that none is left if the driver is interrupted or killed.
 - That the search only stops for lack of moves once it has tried, from each best plan, every one-second shift and the next allowed cycle each way, with each phase bearing the difference or with several sharing it. This is compared with a list of all the plans of small generated junctions.
