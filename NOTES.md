@@ -38,7 +38,7 @@ None.
 - A model that refuses is restarted too, without the `quit` steps, unless its last line is just the usual prompt, and isn't a question in `after_refusal`. If that prompt also appears partway through `set_green`, `set_cycle` or `run`, it could be a question, so the model is restarted after every refusal.
 - What the model prints before its first prompt isn't a reply, so refusals and `after_refusal` mean nothing there. `{phase}` and `{seconds}` aren't filled in in `after_refusal`.
 - A plan that fails its confirmation, or is beaten by another's, is listed as withheld. The plans that it had beaten don't take its place.
-- A figure is a number from 0 to about nine billion, rounded to nine decimal places. Fortran's forms are accepted. A negative number or a row of asterisks isn't a figure.
+- A figure is a number from 0 to about nine billion, rounded to nine decimal places. Of Fortran's forms, `52.`, `.52`, `+52` and an exponent after `E`, `e` or `D` are accepted, as in `0.520E+02` or `0.520D02`. An exponent with a blank for its sign, as in `0.520E 02`, or with another letter or none, as in `0.520+002`, isn't. Nor is a negative number or a row of asterisks.
 - For a pattern with a `*` before its `#`, a figure that's left on the line is a word that's a figure by itself, or in the form that the pattern gives its own, as `0.9s` is for `#s`. Such a line doesn't count as a second match.
 - Times in a study are whole seconds, of at most a day. A reply of over 16 MiB is given up on.
 - The model gets a terminal of 1,000 rows and 250 columns, with TERM=dumb.

@@ -22,6 +22,12 @@ test "a figure may be written as Fortran does" {
     == 12.5
 }
 
+test "an exponent needs no sign, but it does need an E or a D, and no blank" {
+  expect total("DELAY {each("52.", "0.520E02", "0.520D02")}", ["DELAY #"]) == 52
+  word = each("0.520E 02", "0.520+002", "0.520d+02", "0.520Q+02")
+  expect total("DELAY {word}", ["DELAY #"]) fails :missing(_)
+}
+
 test "nothing else is taken for a figure" {
   word = each("*****", "NaN", "Infinity", "-1", "1,250", "12,5", "1:30", "12k", "1e300", "")
   expect total("DELAY {word}", ["DELAY #"]) fails :missing(_)
