@@ -1,14 +1,28 @@
-"""What the scripts share: a small study, and the way to run the built program on it."""
+"""What the scripts share: a small study, a small model, and the way to run the built program on them."""
+import itertools
 import json
 import os
 import subprocess
 import tempfile
+import textwrap
+from concurrent.futures import ThreadPoolExecutor
 from pathlib import Path
 
 
 def check(test):
     """Runs the check where it's defined, so that a failure's traceback has its name."""
     test()
+
+
+def for_each(*choices):
+    """Runs the check with every combination of the choices, a few at a time, since most of it is waiting."""
+    def run(test):
+        with ThreadPoolExecutor(8) as pool:
+            runs = [(case, pool.submit(test, *case)) for case in itertools.product(*choices)]
+        failures = [f"{case}: {run.exception()!r}" for case, run in runs if run.exception()]
+        assert not failures, "\n".join([*failures, f"{test.__name__}: {len(failures)} of {len(runs)} failed"])
+        return test
+    return run
 
 
 def phase(name, green, min_green, **fields):
@@ -36,6 +50,47 @@ def study(phases=(MAIN, WALK), **fields):
     return {"cycle": cycle, "phases": phases, **beside, "dialogue": {**DIALOGUE, **fields}}
 
 
+# Pieces of a model in sh. It keeps its greens in $g1, $g2 and so on, and a command's arguments are $a and $b.
+SET_GREEN = 'eval "g$a=$b"'
+PRINT_DELAY = 'echo "DELAY $d"'
+PRINT_WAIT = 'echo "WAIT $w"'
+
+
+def report(delay=PRINT_DELAY, wait=PRINT_WAIT):
+    """Returns a RUN command that works out the figures $d and $w, and prints them in these ways."""
+    return f"d=$((100 - 4 * g1)) w=$((60 - 4 * g2)); {delay}; {wait}"
+
+
+def shell_model(before="", prompt="OK>", after="", **commands):
+    """Returns a model that obeys the commands until its input ends. SET and RUN have defaults."""
+    commands = {"SET": SET_GREEN, "RUN": report(), **commands}
+    cases = "\n".join(f"    {name}) {action} ;;" for name, action in commands.items())
+    return f"""
+{before}
+while printf '{prompt} '; read cmd a b; do
+  case $cmd in
+{cases}
+  esac
+done
+{after}
+"""
+
+
+# The results for the plain study and the plain model.
+ALL_FOUR_RECOMMENDED = """\
+Tried 4 plans (0 refused, 0 unanswered), and 4 again to confirm.
+The search stopped because it had no untried move left.
+The starting plan 12/8 gave delay 52 and wait 28.
+
+Recommended greens in seconds, each confirmed in a fresh session:
+Main  Walk  Vehicle delay  Pedestrian wait
+  13     7             48               32
+  12     8             52               28
+  11     9             56               24
+  10    10             60               20
+"""
+
+
 def prepare(study, model=None):
     """Returns a new folder that has study.json, and model.sh if a model is given."""
     folder = Path(tempfile.mkdtemp(dir="."))
@@ -57,3 +112,7 @@ def finish(driver, timeout=20):
     finally:
         driver.kill()
     return subprocess.CompletedProcess(driver.args, driver.returncode, stdout, stderr)
+
+
+def expect_results(run, output, exit_code=0):
+    assert (run.returncode, run.stdout) == (exit_code, textwrap.dedent(output)), run

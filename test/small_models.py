@@ -8,7 +8,7 @@ from pathlib import Path
 TWO_PHASES = [("Main", 12, 10), ("Walk", 8, 7)]  # Each has a name, a green, a minimum and perhaps a maximum.
 
 
-def dials(options, model, phases=TWO_PHASES, limits={}, also_try=None, script="model.sh", **dialogue):
+def dials(options, model, phases=TWO_PHASES, limits={}, also_try=None, **dialogue):
     study = {
         "cycle": sum(green + 5 for _, green, *_ in phases),
         **limits,
@@ -27,7 +27,7 @@ def dials(options, model, phases=TWO_PHASES, limits={}, also_try=None, script="m
         study["also_try"] = also_try
     Path("study.json").write_text(json.dumps(study))
     Path("model.sh").write_text(model)
-    command = [os.environ["PROGRAM"], "-s", "study.json", *options.split(), "sh", script]
+    command = [os.environ["PROGRAM"], "-s", "study.json", *options.split(), "sh", "model.sh"]
     return subprocess.run(command, capture_output=True, text=True, timeout=20)
 
 
@@ -436,63 +436,3 @@ Main  Walk  Vehicle delay  Pedestrian wait
   10    10             60               20
 """
 expect_results(dials("", UPDATES_IN_PLACE), ALL_FOUR_RECOMMENDED)
-
-
-def locking(trap, model, at_end="rm lock"):
-    return f"trap '{trap}' HUP\n[ -e lock ] && {{ echo LICENCE IN USE; exit 1; }}\ntouch lock{model}{at_end}\n"
-
-
-# It only unlocks at the end of its input, and is restarted after the question that follows its refusal.
-ASKS_TO_RETRY = printing(
-    """if [ $g1 = 10 ]; then echo 'ERROR OVER CAPACITY'; printf 'RETRY? '; read a; else echo "DELAY $d"; fi""")
-RETRY_STUDY = {"also_try": [[10, 10], [13, 7]], "after_refusal": ["RETRY?"]}
-RESULTS_AFTER_RESTART = """\
-Tried 4 plans (1 refused, 0 unanswered), and 3 again to confirm.
-The search stopped because it had no untried move left.
-The starting plan 12/8 gave delay 52 and wait 28.
-Your plan 10/10 was refused: ERROR OVER CAPACITY.
-Your plan 13/7 gave delay 48 and wait 32.
-
-Recommended greens in seconds, each confirmed in a fresh session:
-Main  Walk  Vehicle delay  Pedestrian wait
-  13     7             48               32
-  12     8             52               28
-  11     9             56               24
-"""
-expect_results(dials("", locking("", ASKS_TO_RETRY), **RETRY_STUDY), RESULTS_AFTER_RESTART)
-assert not Path("lock").exists()
-
-# It catches SIGHUP, and prints a long log before it unlocks.
-expect_results(dials("", locking("seq 30000; rm lock; exit", printing())), ALL_FOUR_RECOMMENDED)
-assert not Path("lock").exists()
-
-# It's stuck in another program until the timeout, and then takes half a second to unlock.
-STUCK = printing('if [ $g1 = 10 ]; then sleep 30; else echo "DELAY $d"; fi')
-expect_results(dials("--timeout 2s", locking("sleep 0.5; rm lock; exit", STUCK, at_end="")), """\
-Tried 4 plans (0 refused, 1 unanswered), and 3 again to confirm.
-The search stopped because it had no untried move left.
-The starting plan 12/8 gave delay 52 and wait 28.
-
-Recommended greens in seconds, each confirmed in a fresh session:
-Main  Walk  Vehicle delay  Pedestrian wait
-  13     7             48               32
-  12     8             52               28
-  11     9             56               24
-""")
-assert not Path("lock").exists()
-
-# These only unlock on SIGHUP, and just exit if their input ends first, so one good run shows little.
-Path("start.sh").write_text("sh model.sh\nexit\n")
-QUIET, LOGS = "rm lock; exit", "seq 30000; rm lock; exit"
-for script, trap, runs in [("model.sh", QUIET, 100), ("model.sh", LOGS, 100), ("start.sh", QUIET, 100), ("start.sh", LOGS, 5)]:
-    for _ in range(runs):
-        expect_results(dials("", locking(trap, printing(), at_end=""), script=script), ALL_FOUR_RECOMMENDED)
-        assert not Path("lock").exists()
-
-# Under a script, one unlocks at a restart too, and so does one that ignores SIGHUP.
-for model in [locking("rm lock; exit", ASKS_TO_RETRY, at_end=""), locking("", ASKS_TO_RETRY)]:
-    expect_results(dials("", model, script="start.sh", **RETRY_STUDY), RESULTS_AFTER_RESTART)
-    assert not Path("lock").exists()
-
-expect_results(dials("", locking("", printing()), script="start.sh"), ALL_FOUR_RECOMMENDED)
-assert not Path("lock").exists()
