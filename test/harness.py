@@ -114,5 +114,13 @@ def finish(driver, timeout=20):
     return subprocess.CompletedProcess(driver.args, driver.returncode, stdout, stderr)
 
 
+def dials(study, model, options=""):
+    return finish(start(prepare(study, model), options))
+
+
 def expect_results(run, output, exit_code=0):
     assert (run.returncode, run.stdout) == (exit_code, textwrap.dedent(output)), run
+
+
+def expect_error(run, exit_code, words):
+    assert (run.returncode, run.stdout) == (exit_code, "") and words in run.stderr, run

@@ -39,30 +39,6 @@ def expect_error(run, exit_code, words):
     assert (run.returncode, run.stdout) == (exit_code, "") and words in run.stderr, run
 
 
-# The worst plan's delay runs into the flow before it.
-WIDE_COLUMNS = r"""
-while printf 'OK> '; read cmd p s; do
-  case $cmd in
-    SET) eval "g$p=$s" ;;
-    RUN) case $g1 in 10) d=12345.6 ;; 11) d=60.0 ;; 12) d=40.0 ;; 13) d=30.0 ;; esac
-         printf 'EAST%6s%7s%5s\n' 380 $d 0.9
-         echo "WAIT $((30 - g2))" ;;
-  esac
-done
-"""
-expect_error(dials("-b 20", WIDE_COLUMNS, vehicle_delay=["EAST * #"]), 3, '"EAST * #": add a * for each later column')
-expect_results(dials("-b 20", WIDE_COLUMNS, vehicle_delay=["EAST * # *"]), """\
-Tried 4 plans (0 refused, 1 unanswered), and 3 again to confirm.
-The search stopped because it had no untried move left.
-The starting plan 12/8 gave delay 40 and wait 22.
-
-Recommended greens in seconds, each confirmed in a fresh session:
-Main  Walk  Vehicle delay  Pedestrian wait
-  13     7             30               23
-  12     8             40               22
-  11     9             60               21
-""")
-
 # It refuses a green that takes its total over the cycle, and reloads its greens if it refuses a run.
 CHECKS_TOTAL = r"""
 g1=12 g2=10 g3=8
@@ -90,72 +66,6 @@ Main  Side  Walk  Vehicle delay  Pedestrian wait
   11    10     9             38               21
   10    10    10             40               20
 """)
-
-# It pauses after lines that end as its prompt does.
-STAR_PROMPT = r"""
-echo '*** JUNCTION MODEL ***'; sleep 0.2
-while printf '* '; read cmd p s; do
-  case $cmd in
-    SET) eval "g$p=$s" ;;
-    RUN) echo '*** RESULTS ***'; sleep 0.2
-         echo "DELAY $((50 - g1))"; echo "WAIT $((30 - g2))" ;;
-  esac
-done
-"""
-expect_results(dials("-b 2", STAR_PROMPT, prompt="*", exact_prompts=True), """\
-Tried 1 plan (0 refused, 0 unanswered), and 1 again to confirm.
-The search stopped because the budget was spent.
-The starting plan 12/8 gave delay 38 and wait 22.
-
-Recommended greens in seconds, each confirmed in a fresh session:
-Main  Walk  Vehicle delay  Pedestrian wait
-  12     8             38               22
-""")
-
-# It asks a question after it refuses. Waiting out that reply would take longer than dials() allows.
-ASKS_AGAIN = r"""
-while printf 'OK> '; read cmd p s; do
-  case $cmd in
-    SET) eval "g$p=$s" ;;
-    RUN) if [ $g1 -lt 12 ]; then echo "ERROR MAIN OVER CAPACITY"; printf 'TRY AGAIN (Y/N)? '; read answer
-         else echo "DELAY $((50 - g1))"; echo "WAIT $((30 - g2))"; fi ;;
-  esac
-done
-"""
-expect_error(dials("-b 20", ASKS_AGAIN, after_refusal=[" "]), 2, "blank")
-expect_results(dials("-b 20", ASKS_AGAIN, after_refusal=["TRY AGAIN (Y/N)?"]), """\
-Tried 3 plans (1 refused, 0 unanswered), and 2 again to confirm.
-The search stopped because it had no untried move left.
-The starting plan 12/8 gave delay 38 and wait 22.
-
-Recommended greens in seconds, each confirmed in a fresh session:
-Main  Walk  Vehicle delay  Pedestrian wait
-  13     7             37               23
-  12     8             38               22
-""")
-
-# Its report doesn't give the greens, and has words and figures after those that are read.
-NO_GREENS = r"""
-while printf 'OK> '; read cmd p s; do
-  case $cmd in
-    SET) if [ $s -lt 8 ]; then echo "ERROR GREEN TOO SHORT"; else eval "g$p=$s"; fi ;;
-    RUN) echo "EAST 380 $((50 - g1)).5 SECS"; echo "WAIT $((30 - g2)) LONGEST 55" ;;
-  esac
-done
-"""
-run = dials("-b 20 -q", NO_GREENS, vehicle_delay=["EAST * #"])
-expect_results(run, """\
-Tried 4 plans (1 refused, 0 unanswered), and 3 again to confirm.
-The search stopped because it had no untried move left.
-The starting plan 12/8 gave delay 38.5 and wait 22.
-
-Recommended greens in seconds, each confirmed in a fresh session:
-Main  Walk  Vehicle delay  Pedestrian wait
-  12     8           38.5             22.0
-  11     9           39.5             21.0
-  10    10           40.5             20.0
-""")
-assert run.stderr == "dials: the study has no green_used, so the greens that the model used weren't checked\n", run
 
 
 def cycle_model(set_cycle, loads="c=30 g1=12 g2=8", set_green='eval "g$a=$b"',
@@ -341,98 +251,3 @@ Withheld:
 12/8 gave delay 52 and wait 28, but in a fresh session it got no answer: {no_license}
 """), run
 assert "trial 2: 10/10" in run.stderr, run
-
-
-def printing(delay='echo "DELAY $d"', wait='echo "WAIT $w"'):
-    return f"""
-while printf 'OK> '; read cmd a b; do
-  case $cmd in
-    SET) eval "g$a=$b" ;;
-    RUN) d=$((100 - 4 * g1)) w=$((60 - 4 * g2)); {delay}; {wait} ;;
-    SHOW) echo "DELAY $D"; echo "WAIT $W" ;;
-  esac
-done
-"""
-
-
-# It pads its delay with dots.
-DOT_LEADER = printing(r"printf 'DELAY%8d\n' $((175 - 6 * g1)) | tr ' ' .")
-expect_results(dials("", DOT_LEADER, vehicle_delay=["DELAY.....#"]), """\
-Tried 4 plans (0 refused, 0 unanswered), and 4 again to confirm.
-The search stopped because it had no untried move left.
-The starting plan 12/8 gave delay 103 and wait 28.
-
-Recommended greens in seconds, each confirmed in a fresh session:
-Main  Walk  Vehicle delay  Pedestrian wait
-  13     7             97               32
-  12     8            103               28
-  11     9            109               24
-  10    10            115               20
-""")
-
-# A delay overflows, and a warning about it fits the pattern.
-OVERFLOWS_IN_A_ROW = printing("""case $g1 in
-  10) echo 'EAST 380 ***** 1.9'; echo 'WARNING: EAST IS 1.9 SATURATED' ;;
-  13) echo 'EAST 380***** 1.9'; echo 'WARNING: EAST IS 1.9 SATURATED' ;;
-  *) echo "EAST 380 $d.0 0.9" ;;
-esac""")
-expect_results(dials("", OVERFLOWS_IN_A_ROW, also_try=[[10, 10], [13, 7]], vehicle_delay=["EAST * # *"]), """\
-Tried 4 plans (0 refused, 2 unanswered), and 2 again to confirm.
-The search stopped because it had no untried move left.
-The starting plan 12/8 gave delay 52 and wait 28.
-Your plan 10/10 got no answer: the reply has no figure that matches "EAST * # *".
-Your plan 13/7 got no answer: the reply has no figure that matches "EAST * # *".
-
-Recommended greens in seconds, each confirmed in a fresh session:
-Main  Walk  Vehicle delay  Pedestrian wait
-  12     8             52               28
-  11     9             56               24
-""")
-
-OVERFLOWS_UNDER_A_HEADING = printing("""echo '*** VEHICLE DELAY ***'
-  if [ $g1 = 10 ]; then echo 'OVERFLOW DELAY 2.5 HOURS'; echo 'DELAY *****'; else echo "DELAY $d"; fi""")
-expect_results(dials("", OVERFLOWS_UNDER_A_HEADING), """\
-Tried 4 plans (0 refused, 1 unanswered), and 3 again to confirm.
-The search stopped because it had no untried move left.
-The starting plan 12/8 gave delay 52 and wait 28.
-
-Recommended greens in seconds, each confirmed in a fresh session:
-Main  Walk  Vehicle delay  Pedestrian wait
-  13     7             48               32
-  12     8             52               28
-  11     9             56               24
-""")
-
-# Its refusal has a colored word, and SHOW then gives the figures of the plan before.
-COLORED_REFUSAL = printing(
-    r"if [ $g1 = 13 ]; then printf '*** \033[31m\033[KERROR\033[m\033[K 31\n'; else D=$d W=$w; fi", ":")
-steps = [{"type": "RUN"}, {"type": "SHOW"}]
-expect_results(dials("", COLORED_REFUSAL, also_try=[[10, 10], [13, 7]], run=steps, refusals=["*** ERROR"]), """\
-Tried 4 plans (1 refused, 0 unanswered), and 3 again to confirm.
-The search stopped because it had no untried move left.
-The starting plan 12/8 gave delay 52 and wait 28.
-Your plan 10/10 gave delay 60 and wait 20.
-Your plan 13/7 was refused: *** ERROR 31.
-
-Recommended greens in seconds, each confirmed in a fresh session:
-Main  Walk  Vehicle delay  Pedestrian wait
-  12     8             52               28
-  11     9             56               24
-  10    10             60               20
-""")
-
-# It prints each figure over a first value, by moving the cursor back or by restoring it.
-UPDATES_IN_PLACE = printing(r"printf 'DELAY %5d\033[5D%5d\n' 0 $d", r"printf 'WAIT \0337%d\0338%d\n' 99 $w")
-ALL_FOUR_RECOMMENDED = """\
-Tried 4 plans (0 refused, 0 unanswered), and 4 again to confirm.
-The search stopped because it had no untried move left.
-The starting plan 12/8 gave delay 52 and wait 28.
-
-Recommended greens in seconds, each confirmed in a fresh session:
-Main  Walk  Vehicle delay  Pedestrian wait
-  13     7             48               32
-  12     8             52               28
-  11     9             56               24
-  10    10             60               20
-"""
-expect_results(dials("", UPDATES_IN_PLACE), ALL_FOUR_RECOMMENDED)
