@@ -1,6 +1,7 @@
 #!/usr/bin/env python3
 """Checks which plans are tried, how they're typed and what's said of them, on small shell models from users."""
-from harness import SET_GREEN, WALK, check, dials, expect_error, expect_results, phase, shell_model, study
+from harness import (PRINT_DELAY, SET_GREEN, WALK, check, dials, expect_error, expect_results, phase, report,
+                     shell_model, study)
 
 NEEDS_FULL_CYCLE = 'if [ $((g1 + g2 + 10)) != $c ]; then echo "ERROR CYCLE NOT FILLED"; continue; fi'
 UNKNOWN_COMMAND = 'echo "ERROR UNKNOWN COMMAND"'
@@ -114,6 +115,54 @@ def the_starting_plan_has_to_keep_its_minimums():
     expect_error(dials(study(phases), FIXED_CYCLE, "-b 40"), 2, "the green of Main is below its min_green")
 
 
+# Refusals and confirmations
+
+@check
+def the_search_goes_on_from_a_refused_starting_plan():
+    model = shell_model(RUN=report(delay=f"if [ $g1 = 12 ]; then echo 'ERROR OVER CAPACITY'; else {PRINT_DELAY}; fi"))
+    expect_results(dials(study([phase("Main", 12, min_green=10, max_green=12), WALK]), model), """\
+        Tried 3 plans (1 refused, 0 unanswered), and 2 again to confirm.
+        The search stopped because it had no untried move left.
+        The starting plan 12/8 was refused: ERROR OVER CAPACITY.
+
+        Recommended greens in seconds, each confirmed in a fresh session:
+        Main  Walk  Vehicle delay  Pedestrian wait
+          11     9             56               24
+          10    10             60               20
+        """)
+
+
+@check
+def nothing_is_recommended_if_every_plan_is_refused():
+    model = shell_model(RUN=report(delay="echo 'ERROR OVER CAPACITY'"))
+    expect_results(dials(study(), model), """\
+        Tried 4 plans (4 refused, 0 unanswered), and 0 again to confirm.
+        The search stopped because it had no untried move left.
+        The starting plan 12/8 was refused: ERROR OVER CAPACITY.
+
+        No plan can be recommended.
+        """, exit_code=1)
+
+
+@check
+def a_confirmation_that_comes_out_better_withholds_its_own_plan_and_one_that_it_beats():
+    better_when_fresh = f'[ $g1 = 11 -a -z "$ran" ] && d=50; ran=1; {PRINT_DELAY}'
+    expect_results(dials(study(), shell_model(RUN=report(delay=better_when_fresh))), """\
+        Tried 4 plans (0 refused, 0 unanswered), and 4 again to confirm.
+        The search stopped because it had no untried move left.
+        The starting plan 12/8 gave delay 52 and wait 28.
+
+        Recommended greens in seconds, each confirmed in a fresh session:
+        Main  Walk  Vehicle delay  Pedestrian wait
+          13     7             48               32
+          10    10             60               20
+
+        Withheld:
+        12/8 gave delay 52 and wait 28, but in a fresh session 11/9 gave delay 50 and wait 24
+        11/9 gave delay 56 and wait 24, but in a fresh session it gave delay 50 and wait 24
+        """, exit_code=1)
+
+
 # Cycles
 
 @check
@@ -199,6 +248,42 @@ def own_plans_are_tried_first_and_each_has_a_line():
           10    10             60               20
         """)
     assert "trial 3: 13/7 gave delay 48 and wait 32" in run.stderr, run
+
+
+@check
+def an_own_plan_that_repeats_another_or_the_start_is_not_tried_again():
+    expect_results(dials(study(also_try=[[10, 10], [12, 8], [10, 10]]), shell_model()), """\
+        Tried 4 plans (0 refused, 0 unanswered), and 4 again to confirm.
+        The search stopped because it had no untried move left.
+        The starting plan 12/8 gave delay 52 and wait 28.
+        Your plan 10/10 gave delay 60 and wait 20.
+        Your plan 12/8 gave delay 52 and wait 28.
+        Your plan 10/10 gave delay 60 and wait 20.
+
+        Recommended greens in seconds, each confirmed in a fresh session:
+        Main  Walk  Vehicle delay  Pedestrian wait
+          13     7             48               32
+          12     8             52               28
+          11     9             56               24
+          10    10             60               20
+        """)
+
+
+@check
+def a_repeat_has_its_answer_even_after_an_own_plan_that_is_beyond_the_budget():
+    expect_results(dials(study(also_try=[[10, 10], [13, 7], [10, 10]]), shell_model(), "-b 4"), """\
+        Tried 2 plans (0 refused, 0 unanswered), and 2 again to confirm.
+        The search stopped because the budget was spent.
+        The starting plan 12/8 gave delay 52 and wait 28.
+        Your plan 10/10 gave delay 60 and wait 20.
+        Your plan 13/7 wasn't tried.
+        Your plan 10/10 gave delay 60 and wait 20.
+
+        Recommended greens in seconds, each confirmed in a fresh session:
+        Main  Walk  Vehicle delay  Pedestrian wait
+          12     8             52               28
+          10    10             60               20
+        """)
 
 
 @check

@@ -1,7 +1,7 @@
 #!/usr/bin/env python3
 """Checks how prompts, refusals and figures are read, on small shell models that users have sent in."""
-from harness import (ALL_FOUR_RECOMMENDED, PRINT_DELAY, SET_GREEN, check, dials, expect_error, expect_results, report,
-                     shell_model, study)
+from harness import (ALL_FOUR_RECOMMENDED, MAIN, PRINT_DELAY, SET_GREEN, WALK, check, dials, expect_error,
+                     expect_results, report, shell_model, study)
 
 
 @check
@@ -161,3 +161,52 @@ def a_figure_may_be_printed_over_a_first_value():
     moves_back = r"printf 'DELAY %5d\033[5D%5d\n' 0 $d"
     restores_cursor = r"printf 'WAIT \0337%d\0338%d\n' 99 $w"
     expect_results(dials(study(), shell_model(RUN=report(moves_back, restores_cursor))), ALL_FOUR_RECOMMENDED)
+
+
+@check
+def a_figure_may_have_a_fortran_exponent_or_end_at_a_form_feed():
+    run = report(delay='echo "DELAY=0.${d}0D+02"', wait=r"printf 'WAIT %d\f08 JAN 2027  PAGE 2\n' $w")
+    expect_results(dials(study(), shell_model(RUN=run)), ALL_FOUR_RECOMMENDED)
+
+
+@check
+def green_used_catches_a_green_that_is_silently_capped():
+    model = shell_model(
+        SET="[ $b -gt 12 ] && b=12; case $a in A) g1=$b ;; P) g2=$b ;; esac",
+        RUN=f'{report()}; echo "GREEN A $g1"; echo "GREEN P $g2"')
+    phases = [{**MAIN, "id": "A"}, {**WALK, "id": "P"}]
+    expect_results(dials(study(phases, also_try=[[13, 7]], green_used="GREEN {phase} #"), model), """\
+        Tried 4 plans (0 refused, 1 unanswered), and 3 again to confirm.
+        The search stopped because it had no untried move left.
+        The starting plan 12/8 gave delay 52 and wait 28.
+        Your plan 13/7 got no answer: the model gave Main 12 s of green, and not 13 s.
+
+        Recommended greens in seconds, each confirmed in a fresh session:
+        Main  Walk  Vehicle delay  Pedestrian wait
+          12     8             52               28
+          11     9             56               24
+          10    10             60               20
+        """)
+
+
+@check
+def a_dialogue_may_have_an_opening_questions_a_report_in_two_parts_and_a_way_to_quit():
+    model = shell_model(
+        before="""
+            [ -e lock ] && { echo LICENCE IN USE; exit 1; }
+            touch lock
+            printf 'SITE? '; read site
+            [ "$site" = HIGHST ] || exit 1""",
+        SET=f"printf 'GREEN FOR %s? ' $a; read b; {SET_GREEN}",
+        RUN="""
+            echo "EAST $((60 - 3 * g1))"; echo "WEST $((40 - g1))"; printf 'MORE? '; read b
+            echo "WAIT $((60 - 4 * g2))" """,
+        QUIT="rm lock; exit")
+    talkative = study(
+        first_prompt="SITE?",
+        opening=[{"type": "HIGHST"}],
+        set_green=[{"type": "SET {phase}", "until": "GREEN FOR {phase}?"}, {"type": "{seconds}"}],
+        run=[{"type": "RUN", "until": "MORE?"}, {"type": "Y"}],
+        quit=[{"type": "QUIT"}],
+        vehicle_delay=["EAST #", "WEST #"])
+    expect_results(dials(talkative, model), ALL_FOUR_RECOMMENDED)
