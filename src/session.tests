@@ -1,17 +1,24 @@
 import exec { FakeExec, FakeStreams, Script, ScriptStep, Scripts }
 import system { FakeDisk }
 import ./plan { Direction }
-import ./samples { fixed_plan, range_json, study_json }
+import ./samples {
+  Sample, SampleDialogue, SamplePhase, SampleStep, asking_for_seconds, fixed_plan, main_phase,
+  range_sample, side_phase, step, walk_phase,
+}
 
 with Exec, Scripts = FakeExec.new(), Net = FakeStreams.new()
 with Fs, Disk, FileInfo, FileControl = FakeDisk.new()
 
 // Opens a session with a model that gives these replies to the lines after the opening.
-fn opened(replies: [Str], source: Str = study_json) -> Session {
+fn opened_for(sample: Sample, replies: [Str]) -> Session {
   var steps: List<ScriptStep> = [:stdout("SITE? "), :read_until("\r"), :stdout("OK> ")]
   for reply in replies { steps += [:read_until("\r"), :stdout(reply)] }
   Exec.register("model", Script { steps })
-  Session.open(Study.parse(source), Launch { command: exec.any_program("model"), timeout: 5s })
+  Session.open(sample.parsed(), Launch { command: exec.any_program("model"), timeout: 5s })
+}
+
+fn opened(replies: [Str], dialogue: SampleDialogue = SampleDialogue {}) -> Session {
+  opened_for(Sample { dialogue }, replies)
 }
 
 // The replies to setting that many greens.
@@ -55,11 +62,11 @@ test "every green is typed again after a refusal, and then only those that chang
       + "SET 3,8,SET 2,15,RUN,"
 }
 
-const checking_study = study_json.replace(`"refusals"`, `"checks_total": true, "refusals"`)
+const checking = SampleDialogue { checks_total: true }
 
 test "with checks_total, the minimums come first in a new session and after a refusal" {
   refusal = setting(2) + ["*** TOO BUSY\r\nOK> "]
-  var session = opened(setting(6) + [report] + refusal + setting(5) + [report], checking_study)
+  var session = opened(setting(6) + [report] + refusal + setting(5) + [report], checking)
   expect session.try_plan(plan_of([20, 15, 10])) == scored
   expect session.try_plan(plan_of([24, 11, 10])) == :refused("*** TOO BUSY")
   expect session.try_plan(plan_of([24, 15, 6])) == scored
@@ -70,7 +77,7 @@ test "with checks_total, the minimums come first in a new session and after a re
 }
 
 test "a refusal of one of those minimums is a refusal of the plan" {
-  var session = opened(setting(1) + ["SECONDS? ", "*** TOO SHORT\r\nOK> ", ""], checking_study)
+  var session = opened(setting(1) + ["SECONDS? ", "*** TOO SHORT\r\nOK> ", ""], checking)
   expect session.try_plan(plan_of([20, 15, 10])) == :refused("*** TOO SHORT")
   expect typed() == "HIGHST,SET 3,6,SET 2,7,"
 }
@@ -111,10 +118,10 @@ test "a crash, a hang or a report without its figures gives no answer" {
 }
 
 test "figures for greens other than those typed aren't accepted" {
-  source = study_json.replace(`"refusals"`, `"green_used": "G{phase} #", "refusals"`)
+  dialogue = SampleDialogue { green_used: `G{phase} #` }
   var session = opened(
     setting(3) + ["G1 20 G2 15 G3 10 {report}"] + setting(2) + ["G1 22 G2 15 G3 6 {report}"],
-    source,
+    dialogue,
   )
 
   expect session.try_plan(plan_of([20, 15, 10])) == scored
@@ -123,9 +130,11 @@ test "figures for greens other than those typed aren't accepted" {
 }
 
 test "each phase's green is checked by its id, whether the model used more or less" {
-  source = study_json
-    .replace(`"refusals"`, `"green_used": "G{phase} #", "refusals"`)
-    .replace(`"name": "Side"`, `"name": "Side", "id": "B"`)
+  sample = Sample {
+    phases: [main_phase, SamplePhase { ..side_phase, id: "B" }, walk_phase],
+    dialogue: SampleDialogue { green_used: `G{phase} #` },
+  }
+
   (used, outcome): (Str, Outcome) = each(
     ("G1 20 GB 15 G3 10", scored),
     ("G1 20 GB 16 G3 10", :unanswered("the model gave Side 16 s of green, and not 15 s")),
@@ -133,12 +142,12 @@ test "each phase's green is checked by its id, whether the model used more or le
     ("G1 20 GB 15", :unanswered(`the reply has no figure that matches "G3 #"`)),
   )
 
-  var session = opened(setting(3) + ["{used} {report}"], source)
+  var session = opened_for(sample, setting(3) + ["{used} {report}"])
   expect session.try_plan(plan_of([20, 15, 10])) == outcome
 }
 
 test "figures for another cycle aren't accepted, even if the study doesn't type one" {
-  source = study_json.replace(`"refusals"`, `"cycle_used": "CYCLE #", "refusals"`)
+  dialogue = SampleDialogue { cycle_used: "CYCLE #" }
   (used, outcome): (Str, Outcome) = each(
     ("CYCLE 60.0", scored),
     ("CYCLE 61", :unanswered("the model used a cycle of 61 s, and not 60 s")),
@@ -146,13 +155,13 @@ test "figures for another cycle aren't accepted, even if the study doesn't type 
     ("", :unanswered(`the reply has no figure that matches "CYCLE #"`)),
   )
 
-  var session = opened(setting(3) + ["{used} {report}"], source)
+  var session = opened(setting(3) + ["{used} {report}"], dialogue)
   expect session.try_plan(plan_of([20, 15, 10])) == outcome
 }
 
 test "a report may be spread over the replies to several steps" {
-  source = study_json.replace(`{"type": "RUN"}`, `{"type": "RUN", "until": "MORE?"}, {"type": "Y"}`)
-  var session = opened(setting(3) + ["DELAY 12.5\r\nMORE? ", "WAIT 30\r\nOK> "], source)
+  dialogue = SampleDialogue { run: [step("RUN", until: "MORE?"), step("Y")] }
+  var session = opened(setting(3) + ["DELAY 12.5\r\nMORE? ", "WAIT 30\r\nOK> "], dialogue)
   expect session.try_plan(plan_of([20, 15, 10])) == scored
 }
 
@@ -162,47 +171,50 @@ test "figures that were printed while a green was set aren't taken for the plan'
 }
 
 test "any of the phrases is a refusal, even beside figures" {
-  source = study_json.replace(`["***"]`, `["***", "INVALID"]`)
+  dialogue = SampleDialogue { refusals: ["***", "INVALID"] }
   words = each("*** NO", "RESULTS INVALID")
-  var session = opened(setting(3) + ["{words}\r\n{report}"], source)
+  var session = opened(setting(3) + ["{words}\r\n{report}"], dialogue)
   expect session.try_plan(plan_of([20, 15, 10])) == :refused(words)
 }
 
 test "a phrase that starts with a space is found on the first line of a reply with no echo" {
-  source = study_json.replace(`["***"]`, `[" NO"]`)
-  var session = opened(["SECONDS? ", " NO\r\nOK> ", ""], source)
+  dialogue = SampleDialogue { refusals: [" NO"] }
+  var session = opened(["SECONDS? ", " NO\r\nOK> ", ""], dialogue)
   expect session.try_plan(plan_of([20, 15, 10])) == :refused("NO")
 }
 
 test "a question that ends like the usual prompt doesn't leave a refusing model ready" {
-  source = study_json.replace(`"prompt": "OK>"`, `"prompt": ">"`).replace("SECONDS?", "SECONDS>")
-  var session = opened(["SECONDS> ", "*** NO\r\nSECONDS> ", ""], source)
+  dialogue = SampleDialogue {
+    prompt: ">",
+    set_green: asking_for_seconds(`SET {phase}`, "SECONDS>"),
+  }
+
+  var session = opened(["SECONDS> ", "*** NO\r\nSECONDS> ", ""], dialogue)
   expect session.try_plan(plan_of([20, 15, 10])) == :refused("*** NO")
   expect not session.is_ready
 }
 
 test "nor does a question that's just the same as the usual prompt" {
-  source = study_json.replace(`, "until": "SECONDS?"`, "")
-  var session = opened(["OK> ", "*** NO\r\nOK> ", ""], source)
+  dialogue = SampleDialogue { set_green: [step(`SET {phase}`), step(`{seconds}`)] }
+  var session = opened(["OK> ", "*** NO\r\nOK> ", ""], dialogue)
   expect session.try_plan(plan_of([20, 15, 10])) == :refused("*** NO")
   expect not session.is_ready
 }
 
 test "nor does one that ends like it, but isn't among the steps that were refused" {
-  source = study_json.replace(`"prompt": "OK>"`, `"prompt": ">"`)
-  var session = opened(setting(3) + ["*** NO\r\nTRY AGAIN> ", ""], source)
+  dialogue = SampleDialogue { prompt: ">" }
+  var session = opened(setting(3) + ["*** NO\r\nTRY AGAIN> ", ""], dialogue)
   expect session.try_plan(plan_of([20, 15, 10])) == :refused("*** NO")
   expect not session.is_ready
 }
 
-fn asking_study(question: Str, is_exact: Bool = false) -> Text {
-  fields = "\"after_refusal\": [\"{question}\"], \"exact_prompts\": {is_exact}"
-  study_json.replace(`"refusals"`, "{fields}, \"refusals\"")
+fn asking(question: Str, is_exact: Bool = false) -> SampleDialogue {
+  SampleDialogue { after_refusal: [question], exact_prompts: is_exact }
 }
 
 test "a listed question after a refusal ends the wait and gets no answer, even if it's the prompt" {
   question = each("AGAIN?", "OK>")
-  var session = opened(setting(3) + ["*** NO\r\n{question} ", "", ""], asking_study(question))
+  var session = opened(setting(3) + ["*** NO\r\n{question} ", "", ""], asking(question))
   started = Clock.monotonic()
   expect session.try_plan(plan_of([20, 15, 10])) == :refused("*** NO")
   expect Clock.monotonic() - started < 1s and not session.is_ready
@@ -212,13 +224,13 @@ test "a listed question after a refusal ends the wait and gets no answer, even i
 
 test "with exact_prompts, such a question has to be the whole line too" {
   is_exact = each(false, true)
-  var session = opened(setting(3) + ["*** NO\r\nOK> ", ""], asking_study(">", is_exact))
+  var session = opened(setting(3) + ["*** NO\r\nOK> ", ""], asking(">", is_exact))
   expect session.try_plan(plan_of([20, 15, 10])) == :refused("*** NO")
   expect session.is_ready == is_exact
 }
 
 test "without a refusal, such a question means nothing" {
-  var session = opened(setting(3) + [report, "AGAIN? ", ""], asking_study(each("AGAIN?", "OK>")))
+  var session = opened(setting(3) + [report, "AGAIN? ", ""], asking(each("AGAIN?", "OK>")))
   expect session.try_plan(plan_of([20, 15, 10])) == scored
   expect session.is_ready
   expect session.try_plan(plan_of([24, 15, 6])) == :unanswered(
@@ -226,17 +238,11 @@ test "without a refusal, such a question means nothing" {
   )
 }
 
-// The fields are added to the dialogue, and each ends with a comma.
-fn cycle_study(fields: Str = "", steps: Str = `[{"type": "CYCLE {seconds}"}]`) -> Text {
-  study_json.replace(`"refusals"`, "\"set_cycle\": {steps}, {fields} \"refusals\"")
-}
-
-const checks = `"checks_total": true,`
-const alters = `"cycle_alters_greens": true,`
+const typing_cycle = SampleDialogue { set_cycle: [step(`CYCLE {seconds}`)] }
 
 test "the cycle is typed in a new session and after a refusal, but not after an accepted plan" {
   whole_plan = ["OK> "] + setting(3) + [report]
-  var session = opened(whole_plan + setting(2) + ["*** NO\r\nOK> "] + whole_plan, cycle_study())
+  var session = opened(whole_plan + setting(2) + ["*** NO\r\nOK> "] + whole_plan, typing_cycle)
   expect session.try_plan(plan_of([20, 15, 10])) == scored
   expect session.try_plan(plan_of([24, 11, 10])) == :refused("*** NO")
   expect session.try_plan(plan_of([22, 13, 10])) == scored
@@ -247,7 +253,7 @@ test "the cycle is typed in a new session and after a refusal, but not after an 
 }
 
 test "a refusal of the cycle refuses that plan alone" {
-  var session = opened(["*** NO\r\nOK> ", "OK> "] + setting(3) + [report], cycle_study())
+  var session = opened(["*** NO\r\nOK> ", "OK> "] + setting(3) + [report], typing_cycle)
   expect session.try_plan(plan_of([20, 15, 10])) == :refused("*** NO")
   expect session.try_plan(plan_of([19, 16, 10])) == scored
   expect typed() == "HIGHST,CYCLE 60,CYCLE 60,SET 1,19,SET 2,16,SET 3,10,RUN,"
@@ -255,26 +261,41 @@ test "a refusal of the cycle refuses that plan alone" {
 
 test "a model that may still be asking for a cycle isn't left ready" {
   question = each("CYCLE?", "OK>")
-  steps = `[{"type": "CYCLE", "until": "Q"}, {"type": "{seconds}"}]`.replace("Q", question)
-  var session = opened(["{question} ", "*** NO\r\n{question} ", ""], cycle_study(steps: steps))
+  dialogue = SampleDialogue { set_cycle: asking_for_seconds("CYCLE", question) }
+  var session = opened(["{question} ", "*** NO\r\n{question} ", ""], dialogue)
   started = Clock.monotonic()
   expect session.try_plan(plan_of([20, 15, 10])) == :refused("*** NO")
   expect Clock.monotonic() - started < 1s and not session.is_ready
 }
 
 test "with checks_total, the minimums come before the cycle, and after it if it alters them" {
-  var session = opened(setting(3) + ["OK> "] + setting(6) + [report], cycle_study(checks + alters))
+  dialogue = SampleDialogue { ..typing_cycle, checks_total: true, cycle_alters_greens: true }
+  var session = opened(setting(3) + ["OK> "] + setting(6) + [report], dialogue)
   expect session.try_plan(plan_of([20, 15, 10])) == scored
   expect typed()
     == "HIGHST,SET 3,6,SET 2,7,SET 1,7,CYCLE 60,"
       + "SET 1,7,SET 2,7,SET 3,6,SET 1,20,SET 2,15,SET 3,10,RUN,"
 }
 
+table Habit         | checks_total: Bool | cycle_alters_greens: Bool {
+  plain             | false              | false
+  checks            | true               | false
+  alters            | false              | true
+  checks_and_alters | true               | true
+}
+
 // Returns what's typed after the starting plan is accepted, for one whose Side differs by 4 s.
-fn typed_to_resize(direction: Direction, source: Str) -> Text {
-  one_line_each = source.replace(`", "until": "SECONDS?"}, {"type": "`, " ")
-  var session = opened(List.filled(30, report), one_line_each)
-  start = Study.parse(source).start
+fn typed_to_resize(direction: Direction, habit: Habit, set_cycle: List<SampleStep>) -> Text {
+  dialogue = SampleDialogue {
+    set_green: [step(`SET {phase} {seconds}`)],
+    set_cycle,
+    checks_total: habit.checks_total,
+    cycle_alters_greens: habit.cycle_alters_greens,
+  }
+
+  sample = Sample { ..range_sample, dialogue }
+  var session = opened_for(sample, List.filled(30, report))
+  start = sample.parsed().start
   expect session.try_plan(start) == scored
   before = typed()
   expect session.try_plan(start.resized(direction, 1, 4)) == scored
@@ -283,22 +304,20 @@ fn typed_to_resize(direction: Direction, source: Str) -> Text {
 
 test "a longer cycle is typed before the greens, and a shorter one once they fit it" {
   minimums = "SET 3 6,SET 2 7,SET 1 7"
-  (direction, fields, lines): (Direction, Text, Text) = each(
-    (:longer, "", "CYCLE 64,SET 2 19"),
-    (:longer, checks, "CYCLE 64,SET 2 19"),
-    (:longer, alters, "CYCLE 64,SET 1 20,SET 2 19,SET 3 10"),
-    (:longer, checks + alters, "CYCLE 64,{minimums},SET 1 20,SET 2 19,SET 3 10"),
-    (:shorter, "", "SET 2 11,CYCLE 56"),
-    (:shorter, checks, "SET 2 11,CYCLE 56"),
-    (:shorter, alters, "CYCLE 56,SET 2 11,SET 1 20,SET 3 10"),
-    (:shorter, checks + alters, "SET 2 11,CYCLE 56,{minimums},SET 1 20,SET 2 11,SET 3 10"),
+  (direction, habit, lines): (Direction, Habit, Text) = each(
+    (:longer, :plain, "CYCLE 64,SET 2 19"),
+    (:longer, :checks, "CYCLE 64,SET 2 19"),
+    (:longer, :alters, "CYCLE 64,SET 1 20,SET 2 19,SET 3 10"),
+    (:longer, :checks_and_alters, "CYCLE 64,{minimums},SET 1 20,SET 2 19,SET 3 10"),
+    (:shorter, :plain, "SET 2 11,CYCLE 56"),
+    (:shorter, :checks, "SET 2 11,CYCLE 56"),
+    (:shorter, :alters, "CYCLE 56,SET 2 11,SET 1 20,SET 3 10"),
+    (:shorter, :checks_and_alters, "SET 2 11,CYCLE 56,{minimums},SET 1 20,SET 2 11,SET 3 10"),
   )
 
-  source = range_json.replace("[],", `[{"type": "CYCLE {seconds}"}],` + fields)
-  expect typed_to_resize(direction, source) == "{lines},RUN,"
+  expect typed_to_resize(direction, habit, set_cycle: [step(`CYCLE {seconds}`)]) == "{lines},RUN,"
 }
 
 test "a model that adds up its own cycle is only given the greens that change" {
-  source = range_json.replace("[],", "[], {each("", checks)} {each("", alters)}")
-  expect typed_to_resize(:longer, source) == "SET 2 19,RUN,"
+  expect typed_to_resize(:longer, each(Habit.all), set_cycle: []) == "SET 2 19,RUN,"
 }
