@@ -1,9 +1,7 @@
 // These tests run the real main on a simulated machine, against the model in fake_model.tests.
-import server/scenarios { CommandResult, read_file, run_command, write_file }
-import ./fake_model {
-  CycleHabits, FakeLab, Heading, Lab, Objection, Prompts, Run, figures_for, run_model,
-}
-import ./samples { also_trying, range_json, study_json }
+import server/scenarios { CommandResult, run_command, write_file }
+import ./fake_model { CycleHabits, FakeLab, Heading, Lab, Objection, Prompts, Run, run_model }
+import ./samples { Sample, SampleDialogue, SamplePhase, asking_for_seconds, range_sample }
 
 with Lab = FakeLab {}
 
@@ -11,7 +9,7 @@ fn with_model(scene: fn()) {
   scenarios.run(
     main,
     autostart: false,
-    files: [("study", study_json)],
+    files: [("study", Sample {}.json())],
     other_programs: _ => run_model(),
     scene,
   )
@@ -129,27 +127,42 @@ fn cycle_of(junction: Junction) -> Int {
   junction.sum(phase => phase.minimum + phase.spare + phase.gap)
 }
 
-// Returns the rest of the sample study after its phases, with the model's prompts.
-fn dialogue_for(prompts: Prompts) -> Text {
-  sample = study_json.cut_text("],").1 else panic("the dialogue follows the phases")
-  until = if prompts.seconds == prompts.usual { "" } else { ", \"until\": \"{prompts.seconds}\"" }
-  sample.replace("OK>", prompts.usual).replace(`, "until": "SECONDS?"`, until)
+// Gives the model its prompts and the junction's loaded greens, and returns a study that fits it.
+fn set_up(junction: Junction, prompts: Prompts = :distinct_ones) -> Sample {
+  Lab.prompts = prompts
+  Lab.loads = junction.map(phase => phase.loaded)
+
+  question: Str? = if prompts.seconds == prompts.usual { none } else { prompts.seconds }
+  Sample {
+    cycle: cycle_of(junction),
+    phases: junction.map(phase => SamplePhase {
+      name: "P",
+      green: phase.minimum + phase.spare,
+      min_green: phase.minimum,
+      gap: phase.gap,
+    }),
+    dialogue: SampleDialogue {
+      prompt: prompts.usual,
+      set_green: asking_for_seconds(`SET {phase}`, question),
+    },
+  }
 }
 
-// Gives this junction and the model's dialogue to the driver, and its loaded greens to the model.
-// The fields are added to the dialogue, and each ends with a comma.
-fn set_up(junction: Junction, fields: Str = "") {
-  phases = junction.map(phase => {
-    times = "\"green\": {phase.minimum + phase.spare}, \"min_green\": {phase.minimum}"
-    "\{\"name\": \"P\", {times}, \"gap\": {phase.gap}}"
-  })
+// One run of the driver: what it was given, and what came of it.
+data Job { sample: Sample, budget: Int, result: CommandResult }
 
-  dialogue = dialogue_for(Lab.prompts).replace(`"refusals"`, "{fields} \"refusals\"")
-  write_file(
-    "study",
-    "\{\"cycle\": {cycle_of(junction)}, \"phases\": [{phases.join(",")}], {dialogue}",
-  )
-  Lab.loads = junction.map(phase => phase.loaded)
+fn run_job(sample: Sample, budget: Int) -> Job {
+  write_file("study", sample.json())
+  Job { sample, budget, result: run_command("-b {budget} -s study model") }
+}
+
+fn Job.listed_trials(self) -> List<Str> {
+  @result.stderr.lines().filter(line => line.starts_with("trial "))
+}
+
+// With a range, each row begins with its cycle.
+fn Job.table_rows(self) -> List<List<Int>> {
+  recommended(@result.stdout, @sample.phases.size + if @sample.has_range() { 1 } else { 0 })
 }
 
 // Reads the plan that's the third word of a line.
@@ -157,52 +170,50 @@ fn greens_in(line: Str) -> List<Int> {
   (line.words().get(2) else "").split('/').filter_map(word => word.to_int())
 }
 
-// Judges a run of the driver by the model's own log. If the study has a range, `range` has the
-// cycles that it allows. Any plans in `own` are added to it first, as `also_try`.
-fn expect_faithful(
-  junction: Junction,
-  budget: Int,
-  range: List<Int>? = none,
-  own: List<List<Int>> = [],
-) {
-  if not own.is_empty() {
-    write_file("study", also_trying(read_file("study") else panic("it was set up"), "{own}"))
-  }
+// Judges a run of the driver by the model's own log.
+fn expect_faithful(job: Job) {
+  expect_limits_kept(job)
+  expect_warnings(job)
+  if job.result.exit_code == 3 { return expect_first_trial_broke_down(job) }
 
-  result = run_command("-b {budget} -s study model")
-  lost_time = junction.sum(phase => phase.gap)
-  cycles: List<Int> = range else [cycle_of(junction)]
-  expect Lab.runs.size <= budget and Lab.stray_lines == []
-  expect Lab.typed_greens.all(((phase, green)) => green >= junction[phase].minimum)
+  expect_listed_as_run(job)
+  expect_sound_results(job)
+  expect_own_plans_first(job)
+}
+
+fn expect_limits_kept(job: Job) {
+  sample = job.sample
+  expect Lab.runs.size <= job.budget and Lab.stray_lines == []
+  expect Lab.typed_greens.all(((phase, green)) => green >= sample.phases[phase].min_green)
   for run in Lab.runs {
-    expect cycles.has(run.greens.sum() + lost_time)
-    expect run.cycle is none or run.cycle == run.greens.sum() + lost_time
-    for index, phase in junction { expect run.greens[index] >= phase.minimum }
+    cycle = sample.cycle_filled_by(run.greens)
+    expect sample.allows_cycle(cycle)
+    expect run.cycle is none or run.cycle == cycle
+    for index, phase in sample.phases { expect run.greens[index] >= phase.min_green }
   }
+}
 
-  var rows = recommended(result.stdout, junction.size + if range is none { 0 } else { 1 })
-  if range is not none {
-    for edit row in rows {
-      cycle = row.remove(0)
-      expect cycle == row[..junction.size].sum() + lost_time
-    }
-  }
+// What the study leaves unchecked is warned of once, and only beside a recommendation.
+fn expect_warnings(job: Job) {
+  times = min(job.table_rows().size, 1)
+  expect job.result.stderr.count(unchecked) == times
+  expect job.result.stderr.count(unchecked_cycle) == if job.sample.has_range() { times } else { 0 }
+}
 
-  expect result.stderr.count(unchecked) == min(rows.size, 1)
-  expect result.stderr.count(unchecked_cycle) == if range is none { 0 } else { min(rows.size, 1) }
-  if result.exit_code == 3 {
-    expect Lab.objections is [:crashes | :hangs]
-    expect Lab.sessions == 1 and Lab.runs.size <= 1 and Lab.runs.all(run => run.figures is none)
-    return
-  }
+fn expect_first_trial_broke_down(job: Job) {
+  expect job.result.stdout == "" and Lab.objections is [:crashes | :hangs]
+  expect Lab.sessions == 1 and Lab.runs.size <= 1 and Lab.runs.all(run => run.figures is none)
+}
 
-  // The model runs each plan that's listed, unless it objects to a value as that's typed.
-  listed = result.stderr.lines().filter(line => line.starts_with("trial "))
-  expect listed.size <= budget
+// The model runs each plan that's listed, unless it objects to a value as that's typed.
+fn expect_listed_as_run(job: Job) {
+  listed = job.listed_trials()
+  expect listed.size <= job.budget
   var runs = Lab.runs.reversed()
   for line in listed {
     greens = greens_in(line)
-    is_too_long = Lab.with_cycle is some(habits) and greens.sum() + lost_time > habits.max_cycle
+    cycle = job.sample.cycle_filled_by(greens)
+    is_too_long = Lab.with_cycle is some(habits) and cycle > habits.max_cycle
     if is_too_long or greens.any(green => green > Lab.max_green) {
       expect not line.contains("gave delay")
       continue
@@ -217,25 +228,41 @@ fn expect_faithful(
   }
 
   expect runs.is_empty()
-    and result.exit_code == if Lab.runs.any(run => run.figures is not none) { 0 } else { 1 }
+}
+
+fn expect_sound_results(job: Job) {
+  expect job.result.exit_code == if Lab.runs.any(run => run.figures is not none) { 0 } else { 1 }
+  var rows = job.table_rows()
+  if job.sample.has_range() {
+    for edit row in rows {
+      cycle = row.remove(0)
+      expect cycle == job.sample.cycle_filled_by(row[..job.sample.phases.size])
+    }
+  }
+
   expect_sound(rows)
+}
+
+fn expect_own_plans_first(job: Job) {
+  sample = job.sample
+  own: List<List<Int>> = sample.also_try else []
 
   // The search begins with the starting plan and then the user's, as far as the budget goes.
-  searched = result.stderr.cut_text("confirming").0.lines()
-  var due: List<List<Int>> = [junction.map(phase => phase.minimum + phase.spare)]
+  searched = job.result.stderr.cut_text("confirming").0.lines()
+  var due: List<List<Int>> = [sample.phases.map(phase => phase.green)]
   for greens in own { _ = due.push_unique(greens) }
   expect searched.first_items(due.size).map(greens_in) == due.first_items(searched.size)
-  expect searched.size >= due.size or listed.size >= budget - 1
+  expect searched.size >= due.size or job.listed_trials().size >= job.budget - 1
 
-  // Each entry's line repeats that plan's trial, which was checked against the model's log above.
+  // Each entry's line repeats that plan's trial, which `expect_listed_as_run` checks.
   own_lines = own.map(greens => {
     trial = searched.first_where(line => greens_in(line) == greens)
     if trial?.cut_text(": ") is some((_, some(answer))) { return "Your plan {answer}." }
-    cycle = if range is none { "" } else { " (cycle {greens.sum() + lost_time})" }
+    cycle = if sample.has_range() { " (cycle {sample.cycle_filled_by(greens)})" } else { "" }
     "Your plan {label(greens)}{cycle} wasn't tried."
   })
 
-  expect result.stdout.cut_text("\n\n").0.lines()[3..].join("\n") == own_lines.join("\n")
+  expect job.result.stdout.cut_text("\n\n").0.lines()[3..].join("\n") == own_lines.join("\n")
 }
 
 test "on any junction, the model runs the listed plans, whatever each refusal does to its greens" (
@@ -247,12 +274,11 @@ test "on any junction, the model runs the listed plans, whatever each refusal do
   budget: SmallBudget,
 ) with scenarios {
   with_model(() => {
-    Lab.prompts = prompts
-    set_up(junction)
+    sample = set_up(junction, prompts)
     Lab.at_first = at_first
     Lab.on_bad_plan = objection
     Lab.max_green = max_green
-    expect_faithful(junction, budget)
+    expect_faithful(run_job(sample, budget))
   })
 }
 
@@ -280,12 +306,13 @@ test "with checks_total, the order of typing gets no plan refused, whichever pla
   budget: SmallBudget,
 ) with scenarios {
   with_model(() => {
-    set_up(junction, `"checks_total": true,`)
+    var sample = set_up(junction)
+    sample.dialogue.checks_total = true
     check_total(junction, loaded, scrambled)
     Lab.at_first = at_first
     Lab.on_bad_plan = objection
     Lab.max_green = max_green
-    expect_faithful(junction, budget)
+    expect_faithful(run_job(sample, budget))
   })
 }
 
@@ -301,12 +328,12 @@ test "the user's plans come first, once each, whatever the model makes of them" 
   budget: SmallBudget,
 ) with scenarios {
   with_model(() => {
-    Lab.prompts = prompts
-    set_up(junction)
+    var sample = set_up(junction, prompts)
+    sample.also_try = own.map(picks => some_plan(junction, picks))
     Lab.at_first = at_first
     Lab.on_bad_plan = objection
     Lab.max_green = max_green
-    expect_faithful(junction, budget, own: own.map(picks => some_plan(junction, picks)))
+    expect_faithful(run_job(sample, budget))
   })
 }
 
@@ -322,13 +349,13 @@ test "with exact_prompts, no line that only has a prompt in it is answered" (
   budget: SmallBudget,
 ) with scenarios {
   with_model(() => {
-    Lab.prompts = prompts
-    set_up(junction, `"exact_prompts": true,`)
+    var sample = set_up(junction, prompts)
+    sample.dialogue.exact_prompts = true
     Lab.headings = headings
     Lab.at_first = at_first
     Lab.on_bad_plan = objection
     Lab.max_green = max_green
-    expect_faithful(junction, budget)
+    expect_faithful(run_job(sample, budget))
   })
 }
 
@@ -345,17 +372,18 @@ test "with after_refusal and any other fields, only a model that hangs is waited
   budget: SmallBudget,
 ) with scenarios {
   with_model(() => {
-    Lab.prompts = prompts
+    var sample = set_up(junction, prompts)
     Lab.goes_on_with_usual_prompt = goes_on_with_usual_prompt
-    flags = "\"checks_total\": {checks_total}, \"exact_prompts\": {exact_prompts},"
-    set_up(junction, "{flags} \"after_refusal\": [\"UNUSED?\", \"{Lab.go_on_question()}\"],")
+    sample.dialogue.checks_total = checks_total
+    sample.dialogue.exact_prompts = exact_prompts
+    sample.dialogue.after_refusal = ["UNUSED?", Lab.go_on_question()]
     if checks_total { check_total(junction, loaded, loaded.reversed()) }
     Lab.at_first = at_first
     Lab.on_bad_plan = objection
     Lab.max_green = max_green
 
     started = Clock.monotonic()
-    expect_faithful(junction, budget)
+    expect_faithful(run_job(sample, budget))
     hangs = Lab.objections.count(made => made is :hangs)
     expect Clock.monotonic() - started < 30s * (hangs + 1)
   })
@@ -384,21 +412,21 @@ test "with a range, the model runs the listed cycles, and the order of typing ge
   budget: SmallBudget,
 ) with scenarios {
   with_model(() => {
-    Lab.prompts = prompts
-    steps = `{"type": "CYCLE", "until": "Q"}, {"type": "{seconds}"}`.replace("Q", prompts.seconds)
-    flags =
-      "\"checks_total\": {checks_total}, \"cycle_alters_greens\": {command is :alters_greens},"
-    set_up(junction, "{flags} \"set_cycle\": [{if command is :lacking { "" } else { steps }}],")
+    var sample = set_up(junction, prompts)
+    sample.dialogue.checks_total = checks_total
+    sample.dialogue.cycle_alters_greens = command is :alters_greens
+    sample.dialogue.set_cycle = if command is :lacking {
+      []
+    } else {
+      asking_for_seconds("CYCLE", prompts.seconds)
+    }
 
-    start = cycle_of(junction)
-    shortest = max(start - 2 * limits.below, 0)
-    longest = start + 2 * limits.above
-    maximum = (junction.map(phase => phase.minimum + phase.spare).max() else 0) + limits.headroom
-    range = "\"min_cycle\": {shortest}, \"max_cycle\": {longest}, \"cycle_step\": {limits.step},"
-    source = (read_file("study") else panic("it was just written"))
-      .replace(`"phases"`, "{range} \"phases\"")
-      .replace(`"gap"`, "\"max_green\": {maximum}, \"gap\"")
-    write_file("study", source)
+    start = sample.cycle
+    sample.min_cycle = max(start - 2 * limits.below, 0)
+    sample.max_cycle = start + 2 * limits.above
+    sample.cycle_step = limits.step
+    maximum = (sample.phases.map(phase => phase.green).max() else 0) + limits.headroom
+    for edit phase in sample.phases { phase.max_green = maximum }
 
     // What it loads or scrambles to may fill a longer or a shorter cycle than any in the range.
     minimums = junction.map(phase => Int(phase.minimum))
@@ -418,17 +446,12 @@ test "with a range, the model runs the listed cycles, and the order of typing ge
     Lab.on_bad_plan = objection
     Lab.max_green = max_green
 
-    cycles = List.filled_by(longest - shortest + 1, extra => shortest + extra)
-    allowed = cycles.filter(cycle => (cycle - start) % limits.step == 0)
-    var plans: List<List<Int>> = own.map(away => List.filled_by(junction.size, phase => {
-      (minimums[phase] + junction[phase].spare + away[phase] * limits.step).clamp(
-        minimums[phase],
-        maximum,
-      )
+    plans: List<List<Int>> = own.map(away => List.filled_by(junction.size, phase => {
+      (sample.phases[phase].green + away[phase] * limits.step).clamp(minimums[phase], maximum)
     }))
 
-    plans.retain(greens => allowed.has(greens.sum() + junction.sum(phase => phase.gap)))
-    expect_faithful(junction, budget, allowed, plans)
+    sample.also_try = plans.filter(greens => sample.allows_cycle(sample.cycle_filled_by(greens)))
+    expect_faithful(run_job(sample, budget))
     expect Lab.typed_greens.all(((_, green)) => green <= maximum)
   })
 }
@@ -442,9 +465,9 @@ test "a model that reloads its greens after refusing a plan never runs a mix of 
       PhaseTimes { minimum: 1, spare: 0, gap: 0, loaded: 2 },
     ]
 
-    set_up(junction)
+    sample = set_up(junction)
     Lab.on_bad_plan = :refuses_and_reloads
-    expect_faithful(junction, 10)
+    expect_faithful(run_job(sample, budget: 10))
   })
 }
 
@@ -457,10 +480,10 @@ test "nor does one that reloads them after refusing a single green" with scenari
       PhaseTimes { minimum: 6, spare: 4, gap: 7, loaded: 10 },
     ]
 
-    set_up(junction)
+    sample = set_up(junction)
     Lab.on_bad_plan = :refuses_and_reloads
     Lab.max_green = 17
-    expect_faithful(junction, 50)
+    expect_faithful(run_job(sample, budget: 50))
   })
 }
 
@@ -507,17 +530,20 @@ test "a model that remembers earlier runs has its plans withheld" with scenarios
 test "with a range, a recommendation without cycle_used comes with a second warning"
     with scenarios {
   with_model(() => {
-    write_file("study", range_json)
+    write_file("study", range_sample.json())
     expect run_command("-q -b 2 -s study model").stderr == unchecked + unchecked_cycle
   })
 }
 
+fn starting_from(greens: [Int]) -> Sample {
+  var sample = Sample {}
+  for phase, green in greens { sample.phases[phase].green = green }
+  sample
+}
+
 test "a refused starting plan doesn't stop the search" with scenarios {
   with_model(() => {
-    write_file(
-      "study",
-      study_json.replace(`"green": 20`, `"green": 7`).replace(`"green": 10`, `"green": 23`),
-    )
+    write_file("study", starting_from([7, 15, 23]).json())
     result = run_command("-b 30 -s study model")
     expect result.exit_code == 0
     expect result.stdout.contains("The starting plan 7/15/23 was refused: *** NO.")
@@ -530,8 +556,11 @@ test "a refused starting plan doesn't stop the search" with scenarios {
 test "each of the user's entries has a line, even if it's a repeat or beyond the budget"
     with scenarios {
   with_model(() => {
-    plans = "[[20, 15, 10], [7, 15, 23], [28, 7, 10], [16, 15, 14], [21, 14, 10], [7, 15, 23]]"
-    write_file("study", also_trying(study_json, plans))
+    sample = Sample {
+      also_try: [[20, 15, 10], [7, 15, 23], [28, 7, 10], [16, 15, 14], [21, 14, 10], [7, 15, 23]],
+    }
+
+    write_file("study", sample.json())
     stdout = """
       Tried 4 plans (1 refused, 0 unanswered), and 2 again to confirm.
       The search stopped because the budget was spent.
@@ -557,7 +586,7 @@ test "a user's plan is withheld like any other, and its line keeps its trial's a
     with scenarios {
   with_model(() => {
     Lab.delay_per_run = 1
-    write_file("study", also_trying(study_json, "[[16, 15, 14]]"))
+    write_file("study", Sample { also_try: [[16, 15, 14]] }.json())
     result = run_command("-b 4 -s study model")
     expect result.exit_code == 1
     expect result.stdout.contains("Your plan 16/15/14 gave delay 509 and wait 46.\n")
@@ -567,9 +596,7 @@ test "a user's plan is withheld like any other, and its line keeps its trial's a
 
 test "the search goes on from a user's plan that beats the starting one" with scenarios {
   with_model(() => {
-    poor_start =
-      study_json.replace(`"green": 20`, `"green": 28`).replace(`"green": 15`, `"green": 7`)
-    write_file("study", also_trying(poor_start, "[[19, 12, 14]]"))
+    write_file("study", Sample { ..starting_from([28, 7, 10]), also_try: [[19, 12, 14]] }.json())
     expect run_command("-b 5 -s study model").exit_code == 0
     expect Lab.runs[..3].map(run => label(run.greens)) == ["28/7/10", "19/12/14", "11/20/14"]
   })
@@ -601,13 +628,13 @@ test "a search that was cut short exits with 1, even if its plans are confirmed"
 
 test "bad options and studies exit with 2, and don't start the model" with scenarios {
   with_model(() => {
-    write_file("long", study_json.replace(`"cycle": 60`, `"cycle": 61`))
+    write_file("long", Sample { cycle: 61 }.json())
     expect run_command("-s long model") == CommandResult {
       exit_code: 2,
       stderr: "dials: long: the greens and gaps add up to 60 s, but the cycle is 61 s\n",
     }
 
-    write_file("own", also_trying(study_json, "[[21, 14, 10], [45]]"))
+    write_file("own", Sample { also_try: [[21, 14, 10], [45]] }.json())
     expect run_command("-s own model") == CommandResult {
       exit_code: 2,
       stderr: "dials: own: also_try plan 2: it needs 3 greens, but has 1\n",
@@ -623,14 +650,17 @@ test "bad options and studies exit with 2, and don't start the model" with scena
 
 test "a dialogue that doesn't fit the model exits with 3 at once" with scenarios {
   with_model(() => {
-    write_file("prompt", study_json.replace("SITE?", "NAME?"))
+    write_file("prompt", Sample { dialogue: SampleDialogue { first_prompt: "NAME?" } }.json())
     expect run_command("-s prompt model") == CommandResult {
       exit_code: 3,
       stderr: `dials: the model ran out of time before the prompt "NAME?", and last printed "SITE?"`
         + "\n",
     }
 
-    write_file("pattern", study_json.replace("WAIT #", "PEDS #"))
+    write_file(
+      "pattern",
+      Sample { dialogue: SampleDialogue { pedestrian_wait: ["PEDS #"] } }.json(),
+    )
     expect run_command("-s pattern model") == CommandResult {
       exit_code: 3,
       stderr: "dials: the reply has no figure that matches \"PEDS #\"\n",

@@ -73,6 +73,17 @@ pub fn Sample.json(self) -> Text { json.encode(self) }
 
 pub fn Sample.parsed(self) -> Study { Study.parse(@json()) }
 
+pub fn Sample.has_range(self) -> Bool { (@min_cycle else @cycle) != (@max_cycle else @cycle) }
+
+pub fn Sample.allows_cycle(self, cycle: Int) -> Bool {
+  (@min_cycle else @cycle) <= cycle <= (@max_cycle else @cycle)
+    and (cycle - @cycle) % (@cycle_step else 1) == 0
+}
+
+pub fn Sample.cycle_filled_by(self, greens: [Int]) -> Int {
+  greens.sum() + @phases.sum(phase => phase.gap)
+}
+
 // The sample with a range of cycles, for a model that adds up its own.
 pub const range_sample = Sample {
   min_cycle: 40,
