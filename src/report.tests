@@ -1,4 +1,4 @@
-import ./samples { fixed_plan, range_json, study_json }
+import ./samples { Sample, fixed_plan, range_sample }
 
 expect with_places(12.5, 2) == "12.50"
 expect with_places(120, 0) == "120"
@@ -19,7 +19,7 @@ test "each row has its own greens and its exact figures" (
   rows: List<(MainGreen, Printed, Printed)>,
 ) {
   tradeoffs = rows.map(((main, delay, wait)) => tradeoff(main, delay.figure(), wait.figure()))
-  lines = table_of(Study.parse(study_json), tradeoffs).lines()
+  lines = table_of(Sample {}.parsed(), tradeoffs).lines()
   expect lines.size == 1 + rows.size
   for index, (main, delay, wait) in rows {
     cells = lines[index + 1].words().map(word => Figure.read(word))
@@ -35,7 +35,7 @@ test "a plan that's withheld names the one whose confirmation beat it" {
 }
 
 test "with a range, each plan is shown with its cycle" {
-  study = Study.parse(range_json)
+  study = range_sample.parsed()
   score = Score { vehicle_delay: 9, pedestrian_wait: 30 }
   expect table_of(study, [Tradeoff { plan: study.start, score }]).lines() == [
     "Cycle  Main  Side  Walk  Vehicle delay  Pedestrian wait",
