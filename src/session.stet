@@ -3,6 +3,7 @@ import ./dials { Dials }
 import ./figures
 import ./history { Figure, Outcome, Score }
 import ./plan { Plan, Seconds, is_same_junction }
+import ./prompts
 import ./pty { Launch, Pty, PtyError }
 import ./study { Dialogue, Step, Study }
 
@@ -94,7 +95,7 @@ pub fn Session.open(study: Study, launch: Launch) -> Session {
 fn Session.play_opening(edit self) {
   dialogue = @study.dialogue
   prompt = dialogue.first_prompt else dialogue.prompt
-  @pty.wait_until(shown => dialogue.is_at(shown, prompt)) catch e {
+  @pty.wait_until(shown => prompts.is_at(shown, prompt, dialogue)) catch e {
     fail Setback.broke_down(describe_silence(e, prompt, @pty.reply()))
   }
 
@@ -341,17 +342,17 @@ fn Session.play(edit self, steps: [Step]) -> Text {
     {
       @pty.type_line(step.line)
       @pty.wait_until(shown => {
-        // A refusal may cut the steps short, or be followed by a question.
-        dialogue.is_at(shown, prompt)
-          or (is_at_any_prompt(shown, dialogue, steps) and refusal_in(shown, dialogue) is not none)
+        prompts.is_at(shown, prompt, dialogue)
+          or prompts.has_finished_refusing(shown, steps, dialogue)
       })
     } catch e {
       silence = e
     }
 
     reply = @pty.reply()
-    if refusal_in(reply, dialogue) is some(words) {
-      fail Setback.refused(words, silence is none and is_surely_at_usual_prompt(reply, dialogue))
+    if prompts.refusal_in(reply, dialogue) is some(words) {
+      is_ready = silence is none and prompts.is_surely_at_usual_prompt(reply, dialogue)
+      fail Setback.refused(words, is_ready)
     }
 
     if silence is some(cause) {
@@ -362,32 +363,6 @@ fn Session.play(edit self, steps: [Step]) -> Text {
   }
 
   replies
-}
-
-fn is_at_any_prompt(shown: [u8], dialogue: Dialogue, steps: [Step]) -> Bool {
-  dialogue.is_at(shown, dialogue.prompt)
-    or steps.any(step => step.until is some(question) and dialogue.is_at(shown, question))
-    or is_at_question_after_refusal(shown, dialogue)
-}
-
-fn is_at_question_after_refusal(shown: [u8], dialogue: Dialogue) -> Bool {
-  dialogue.after_refusal.any(question => dialogue.is_at(shown, question))
-}
-
-// After a refusal, the model may ask something that the steps don't expect, and would take the next
-// command for the answer. A question such as "TRY AGAIN?" may end as the usual prompt "?" does, so
-// here the prompt has to be the whole line.
-fn is_surely_at_usual_prompt(reply: Str, dialogue: Dialogue) -> Bool {
-  reply.lines().last()?.trim() == dialogue.prompt.trim()
-    and not dialogue.has_ambiguous_prompt()
-    and not is_at_question_after_refusal(reply, dialogue)
-}
-
-// Returns the first line that has a phrase of refusal.
-fn refusal_in(shown: [u8], dialogue: Dialogue) -> Text? {
-  line = try shown.split('\n')
-    .first_where(line => dialogue.refusals.any(phrase => line.contains(phrase)))
-  line.trim().utf8_lossy()
 }
 
 fn describe(cause: PtyError) -> Text {

@@ -196,22 +196,6 @@ fn describe(fault: PlanError, phases: [PhaseEntry], cycles: Cycles) -> Text {
   }
 }
 
-// Returns whether the model's output so far ends with this prompt or question.
-pub fn Dialogue.is_at(self, shown: [u8], prompt: Str) -> Bool {
-  before = shown.trim_end().strip_suffix(prompt.trim()) else return false
-  not @exact_prompts or before.trim_end_chars(" ").last() is none | some('\n')
-}
-
-// Returns whether a question partway through a trial's steps can look just like the usual prompt.
-pub fn Dialogue.has_ambiguous_prompt(self) -> Bool {
-  var questions = @set_green[..@set_green.size - 1] + @run[..@run.size - 1]
-  if @set_cycle is some(steps) and not steps.is_empty() {
-    questions.extend(steps[..steps.size - 1])
-  }
-
-  questions.any(step => @is_at(@prompt, step.until else @prompt))
-}
-
 pub fn Dialogue.types_cycle(self) -> Bool { @set_cycle is some(steps) and not steps.is_empty() }
 
 pub fn Dialogue.steps_to_set_cycle(self, cycle: Seconds) -> List<Step> {
