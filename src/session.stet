@@ -1,11 +1,12 @@
 // A conversation with one copy of the model.
 import ./dials { Dials }
-import ./figures
-import ./history { Figure, Outcome, Score }
+import ./history { Outcome, Score }
 import ./plan { Plan, Seconds, is_same_junction }
 import ./prompts
 import ./pty { Launch, Pty, PtyError }
-import ./study { Dialogue, Step, Study }
+import ./scoring { read_report }
+import ./setback { Setback, describe }
+import ./study { Step, Study }
 
 pub type Session {
   study: Study,
@@ -62,9 +63,6 @@ spec fn keeps_total(
       and fits(held.with_item_at(phase, some(green)).sum(known => known else 0), held_cycle, study))
 }
 
-// Why the model didn't do as it was asked.
-type Setback = refused(words: Text, is_ready: Bool) | broke_down(Text)
-
 pub data OpenError { reason: Text }
 
 pub fn Session.open(study: Study, launch: Launch) -> Session {
@@ -81,12 +79,7 @@ pub fn Session.open(study: Study, launch: Launch) -> Session {
 
   session.play_opening() catch setback {
     session.pty.hang_up()
-    fail OpenError {
-      reason: match setback {
-        :refused(words, _) => "the model refused the opening: {words}"
-        :broke_down(reason) => reason
-      },
-    }
+    fail OpenError { reason: setback.reason_not_opened() }
   }
 
   session
@@ -96,7 +89,7 @@ fn Session.play_opening(edit self) {
   dialogue = @study.dialogue
   prompt = dialogue.first_prompt else dialogue.prompt
   @pty.wait_until(shown => prompts.is_at(shown, prompt, dialogue)) catch e {
-    fail Setback.broke_down(describe_silence(e, prompt, @pty.reply()))
+    fail Setback.of_silence(e, prompt, @pty.reply())
   }
 
   _ = @play(@study.dialogue.opening)
@@ -129,10 +122,7 @@ pub fn Session.try_plan(edit self, plan: Plan) -> Outcome {
 
   score = @run_plan(plan) catch setback {
     @is_ready = setback is :refused(_, true)
-    return match setback {
-      :refused(words, _) => :refused(words)
-      :broke_down(reason) => :unanswered(reason)
-    }
+    return setback.outcome_of_trial()
   }
 
   :scored(score)
@@ -299,37 +289,10 @@ fn Session.run_model(edit self, plan: Plan) -> Score {
   @held = proof_only(nothing_held(@held.size))
   @held_cycle = proof_only(none)
   report = @play(@study.dialogue.run)
-  score = read_report(report, @study, plan) catch figures.FigureError(e) {
-    fail Setback.broke_down(e.text())
-  }
-
+  score = read_report(report, @study, plan)
   @held = proof_only(before)
   @held_cycle = proof_only(cycle)
   score
-}
-
-fn read_report(report: Str, study: Study, plan: Plan) -> Score {
-  if study.dialogue.cycle_used is some(pattern) {
-    used = figures.total(report, [pattern])
-    if used != Figure(plan.cycle) {
-      seconds = used.text().without_trailing_zeros()
-      fail Setback.broke_down("the model used a cycle of {seconds} s, and not {plan.cycle} s")
-    }
-  }
-
-  for phase, green in plan.greens {
-    used = figures.total(report, [study.green_used(phase) else break])
-    if used != Figure(green) {
-      name = study.phases[phase].name
-      seconds = used.text().without_trailing_zeros()
-      fail Setback.broke_down("the model gave {name} {seconds} s of green, and not {green} s")
-    }
-  }
-
-  Score {
-    vehicle_delay: figures.total(report, study.dialogue.vehicle_delay),
-    pedestrian_wait: figures.total(report, study.dialogue.pedestrian_wait),
-  }
 }
 
 // Types each step's line and waits for its prompt. Returns all of the replies.
@@ -355,29 +318,12 @@ fn Session.play(edit self, steps: [Step]) -> Text {
       fail Setback.refused(words, is_ready)
     }
 
-    if silence is some(cause) {
-      fail Setback.broke_down(describe_silence(cause, prompt, reply))
-    }
+    if silence is some(cause) { fail Setback.of_silence(cause, prompt, reply) }
 
     replies.add("{reply}\n")
   }
 
   replies
-}
-
-fn describe(cause: PtyError) -> Text {
-  match cause {
-    :not_started(reason) => "the model didn't start: {reason}"
-    :ended => "the model ended"
-    :timed_out => "the model ran out of time"
-    :flooded => "the model printed too much"
-  }
-}
-
-fn describe_silence(cause: PtyError, prompt: Str, reply: Str) -> Text {
-  summary = "{describe(cause)} before the prompt \"{prompt}\""
-  last_line = reply.last_bytes(200).lines().last() else return summary
-  "{summary}, and last printed \"{last_line.trim()}\""
 }
 
 // Asks the model to quit, so that it can release its license or its scratch files.
