@@ -9,6 +9,7 @@ import ./confirm
 import ./explore { explore }
 import ./hang_up
 import ./history { Budget, Trial, bears_out, beats }
+import ./model { Model }
 import ./plan { Plan, is_allowed, is_same_junction }
 import ./pty { Launch }
 import ./report
@@ -88,16 +89,16 @@ claim before exec.start {
 }
 
 // The model is only run in a trial.
-claim never uses Session.run_model except [Session.try_plan]
+claim never uses Model.run except [Session.try_plan]
 
 // Between a session's opening and its end, all that's typed goes through the three functions that
 // keep track of the model's cycle and greens.
 claim never uses pty.Pty.type_line except [
-  Session.open,
-  Session.set_green,
-  Session.set_cycle,
-  Session.run_model,
-  Session.close,
+  Model.open,
+  Model.set_green,
+  Model.set_cycle,
+  Model.run,
+  Model.quit,
 ]
 
 type Timeout = Duration where it > 0s, "has to be more than 0s"
