@@ -2,9 +2,9 @@
 // only has to retype those that change.
 import ./plan { Plan, Seconds }
 
-// The greens can only be relied on just after the model has taken a whole set of them, or accepted
-// a plan. A refusal may leave it with what was typed, the plan before, the greens that it loaded,
-// or anything else. Greens that are in doubt are only a best guess, which sets the order of typing.
+// The greens can only be relied on once the model has taken a whole set of them. A refusal may
+// leave it with what was typed, the plan before, the greens that it loaded, or anything else.
+// Greens that are in doubt are only a best guess, which sets the order of typing.
 pub type Dials {
   pub readonly greens: List<Seconds>,
   pub readonly is_in_doubt: Bool,
@@ -41,14 +41,17 @@ pub fn Dials.to_retype(self, greens: [Seconds]) -> List<Size> {
   phases
 }
 
-// The model is about to be asked something that it may refuse.
-pub fn Dials.note_asking(edit self) {
+pub fn Dials.note_green(edit self, phase: Size, green: Seconds) { @greens[phase] = green }
+
+pub fn Dials.note_all_greens_typed(edit self) { @is_in_doubt = false }
+
+pub fn Dials.note_cycle(edit self, cycle: Seconds, alters_greens: Bool) {
+  @cycle = cycle
+  if alters_greens { @is_in_doubt = true }
+}
+
+// The model has refused something or broken down.
+pub fn Dials.note_setback(edit self) {
   @is_in_doubt = true
   @cycle = none
 }
-
-pub fn Dials.note_typed(edit self, phase: Size, green: Seconds) { @greens[phase] = green }
-
-pub fn Dials.note_cycle(edit self, cycle: Seconds?) { @cycle = cycle }
-
-pub fn Dials.note_accepted(edit self) { @is_in_doubt = false }

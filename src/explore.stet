@@ -94,6 +94,7 @@ pub fn explore(
 
   var own_done: Size = 0
   while history.can_afford_trial() {
+    invariant session.is_for(study)
     invariant own_done <= study.also_try.size
     invariant every place in 0..own_done { history.has_tried(study.also_try[place]) }
 

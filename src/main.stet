@@ -88,7 +88,9 @@ claim before exec.start {
   after exec.start returned :started(_) { exec.stop returned _ }
 }
 
-// The model is only run in a trial.
+// The model is only given values or run in a trial.
+claim never uses Model.set_green except [Session.try_plan]
+claim never uses Model.set_cycle except [Session.try_plan]
 claim never uses Model.run except [Session.try_plan]
 
 // Between a session's opening and its end, all that's typed goes through the three functions that

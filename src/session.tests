@@ -1,5 +1,6 @@
 import exec { FakeExec, FakeStreams, Script, ScriptStep, Scripts }
 import system { FakeDisk }
+import ./history { Score }
 import ./plan { Direction }
 import ./samples {
   Sample, SampleDialogue, SamplePhase, SampleStep, asking_for_seconds, fixed_plan, main_phase,
