@@ -158,7 +158,7 @@ fn main() -> u8 {
   claim after exec.start returned :started(_) { exec.stop returned _ }
 
   // If this program's terminal closes, the run is canceled, which closes the model's too.
-  (exit_code, received) = sockets.until_signal([:hup], hang_up.kill_everything + 1s, run_study)
+  (exit_code, received) = sockets.until_signal([:hup], hang_up.time_needed, run_study)
   if received is some(signal) { Signals.exit_with_signal(signal) }
   exit_code
 }

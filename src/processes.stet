@@ -5,27 +5,27 @@ pub type Reaction = dies | ignores | listens
 
 pub type Pid = Int where it > 1
 
-pub data Member { pid: Pid, parent: Int, session: Int, is_busy: Bool, on_hang_up: Reaction }
+pub data Process { pid: Pid, parent: Int, session: Int, is_busy: Bool, on_hang_up: Reaction }
 
-pub fn Member.listens(self) -> Bool { @on_hang_up is :listens }
+pub fn Process.listens(self) -> Bool { @on_hang_up is :listens }
 
 // Returns the running processes of the session that `first` began, and their descendants.
-pub fn started_by(first: Int) -> List<Member> {
+pub fn started_by(first: Int) -> List<Process> {
   if Pid.of(first) is none { return [] }  // The system's own processes are in sessions 0 and 1.
   running = all_running()
-  var members = running.filter(process => process.session == first)
+  var found = running.filter(process => process.session == first)
   loop {
     children = running.filter(process => {
-      members.any(member => member.pid == process.parent) and not members.has(process)
+      found.any(parent => parent.pid == process.parent) and not found.has(process)
     })
 
-    if children.is_empty() { return members }
-    members += children
+    if children.is_empty() { return found }
+    found += children
   }
 }
 
 // A process that can't be read about is left out, since it has just ended or is another user's.
-fn all_running() -> List<Member> {
+fn all_running() -> List<Process> {
   names = io.list_names("/proc") catch _ { return [] }
   names.filter_map(name => {
     pid = try Pid.of(try name.to_int())
@@ -47,7 +47,7 @@ table Field | number: Int {
 const sighup_bit = 1
 
 // Returns none if the process has ended.
-fn parse_stat(pid: Pid, stat: [u8]) -> Member? {
+fn parse_stat(pid: Pid, stat: [u8]) -> Process? {
   // The second field is the program's name in parentheses, which may hold any character.
   fields = (try stat.cut_last(')').1).words().list()
   state = try fields.first()
@@ -55,7 +55,7 @@ fn parse_stat(pid: Pid, stat: [u8]) -> Member? {
 
   // A program that blocks the signal usually has a thread or a signalfd that's waiting for it.
   listens = has_sighup(:caught, fields) or has_sighup(:blocked, fields)
-  Member {
+  Process {
     pid,
     parent: try value_of(:parent, fields),
     session: try value_of(:session, fields),

@@ -17,7 +17,7 @@ fn add_process(
   Fs.files["/proc/{pid}/stat"] = stat.into_bytes()
 }
 
-fn pids() -> List<Int> { started_by(10).map(member => member.pid) }
+fn pids() -> List<Int> { started_by(10).map(process => process.pid) }
 
 test "a process's reaction is read from SIGHUP's bit alone" {
   add_process(10, "2 4 65538")
@@ -25,7 +25,7 @@ test "a process's reaction is read from SIGHUP's bit alone" {
   add_process(12, "0 0 65539")
   add_process(13, "1 0 0")
   add_process(14, "1 1 0")
-  expect started_by(10).map(member => member.on_hang_up)
+  expect started_by(10).map(process => process.on_hang_up)
     == [:dies, :ignores, :listens, :listens, :ignores]
 }
 
@@ -63,5 +63,5 @@ test "a child that's gone, whose pid is given as 0, has no processes" {
 
 test "a process is busy while it runs or waits for a disk" {
   for pid, state in ["R", "D", "S", "T"] { add_process(10 + pid, "0 0 0", state: state) }
-  expect started_by(10).map(member => member.is_busy) == [true, true, false, false]
+  expect started_by(10).map(process => process.is_busy) == [true, true, false, false]
 }

@@ -30,8 +30,8 @@ pub fn Pty.start(launch: Launch) -> Pty {
     input: :terminal,
     output: :terminal,
     error: :terminal,
-    group: :tree(hang_up.kill_everything),  // The model may be a script that runs the real program.
-    rows: 1000,  // A large terminal keeps it from paging or wrapping a report.
+    group: :tree(hang_up.kill_time),  // The model may be a script that runs the real program.
+    rows: 1000,                       // A large terminal keeps it from paging or wrapping a report.
     columns: row.width,
     settings: [exec.EnvVar { name: "TERM", value: "dumb" }],
   }
