@@ -6,7 +6,7 @@ import sockets
 import system
 import tasks
 import ./confirm
-import ./explore { explore }
+import ./explore { Exploration, explore }
 import ./hang_up
 import ./history { Budget, Trial, bears_out, beats }
 import ./model { Model }
@@ -133,8 +133,11 @@ fn complain(exit_code: u8, message: Str) -> u8 {
   io.report(exit_code, "dials: {system.unquoted_line(message)}")
 }
 
-// After a SIGHUP every trial fails at once, which says nothing about its plan.
-fn shows_progress(options: Options) -> Bool { not options.quiet and not tasks.is_canceled() }
+// After a SIGHUP every trial fails at once, which says nothing about its plan or the model. So from
+// then on nothing is reported, whether as progress or as results.
+fn was_hung_up() -> Bool { tasks.is_canceled() }
+
+fn shows_progress(options: Options) -> Bool { not options.quiet and not was_hung_up() }
 
 fn show_progress(options: Options, number: Int, trial: Trial) {
   if shows_progress(options) { io.print_error(report.trial_line(number, trial)) }
@@ -170,6 +173,20 @@ fn run_study() -> u8 {
     return complain(exit_bad_input, "{options.study.text()}: {e.reason}")
   }
 
+  findings = run_trials(study, options)
+  if was_hung_up() { return exit_in_doubt }
+
+  match findings {
+    :false_start(reason) => complain(exit_model_unusable, reason)
+    :finished(exploration, confirmations) => give_results(study, exploration, confirmations)
+  }
+}
+
+type Findings = false_start(reason: Text) | finished(Exploration, confirmations: List<Trial>)
+
+fn run_trials(study: Study, options: Options) -> Findings {
+  proved require every own in study.also_try { is_same_junction(own, study.start) }
+
   launch = Launch {
     command: exec.any_program(options.model.setting(), options.arguments.texts()),
     timeout: options.timeout,
@@ -182,11 +199,9 @@ fn run_study() -> u8 {
     options.budget,
     (number, trial) => show_progress(options, number, trial),
   ) catch e {
-    if tasks.is_canceled() { return exit_in_doubt }
-    return complain(exit_model_unusable, e.reason)
+    return :false_start(e.reason)
   }
 
-  history = exploration.history
   if shows_progress(options) {
     io.print_error("confirming the best plans, each in a fresh session")
   }
@@ -194,12 +209,16 @@ fn run_study() -> u8 {
   confirmations = confirm.run_confirmations(
     study,
     launch,
-    history,
+    exploration.history,
     (number, trial) => show_progress(options, number, trial),
   )
-  if tasks.is_canceled() { return exit_in_doubt }
 
-  verdict = confirm.verdict(history, confirmations)
+  :finished(exploration, confirmations)
+}
+
+// Returns the exit code.
+fn give_results(study: Study, exploration: Exploration, confirmations: [Trial]) -> u8 {
+  verdict = confirm.verdict(exploration.history, confirmations)
   if not verdict.recommended.is_empty() { warn_of_unchecked(study) }
 
   io.write_stdout(report.results(study, exploration, verdict)) catch e {
