@@ -2,12 +2,6 @@
 // place of the figure and * for any other word, as in "NORTH ARM * #" or "MEAN DELAY = #s".
 import ./history { Figure }
 
-// Stands for a figure that overflowed. A reply has no control characters of its own.
-const overflow_mark = "\u{1a}"
-
-// A column has room for a space and a figure such as 0.9.
-const narrowest_column = 4
-
 pub type Pattern = Text where it.count("#") == 1, "needs exactly one #, in place of the figure"
 
 pub type FigureError = missing(Pattern) | stops_short(Pattern) | repeated(Pattern) | too_large
@@ -35,22 +29,26 @@ pub fn total(reply: Str, patterns: [Pattern]) -> Figure {
 }
 
 fn only_match(reply: Str, pattern: Pattern) -> Figure {
+  template = Template(pattern)
   lines = reply.lines()
-  if lines.any(line => shows_overflow(line, pattern)) { fail FigureError.missing(pattern) }
+  if lines.any(line => shows_overflow(line, pattern, template.slot)) {
+    fail FigureError.missing(pattern)
+  }
 
-  wanted = words_of(pattern)
   var found: Figure? = none, has_stopped_short = false
   for line in lines {
     words = words_of(line)
     for start in 0..words.size {
-      reading = reading_of(words[start..], wanted) else continue
-      if reading.stops_short {
+      fit = template.fit(words[start..]) else continue
+      if fit.skips_asterisks { continue }  // They may be any number of columns.
+      figure = parse_figure(fit.in_slot) else continue
+      if template.stops_short(fit) {
         has_stopped_short = true
         continue
       }
 
       if found is not none { fail FigureError.repeated(pattern) }
-      found = reading.figure
+      found = figure
     }
   }
 
@@ -58,96 +56,119 @@ fn only_match(reply: Str, pattern: Pattern) -> Figure {
   found else fail FigureError.missing(pattern)
 }
 
-// Returns whether the line would match but for asterisks where the figure belongs. Any other line
-// that matches is then likely to be a warning about it.
-fn shows_overflow(line: Str, pattern: Pattern) -> Bool {
-  is_heading = line.trim_start().starts_with("**")
-  if is_heading or not line.contains("**") { return false }
+// A pattern that has been taken apart. The slot is its word that has the #, such as "DELAY...#s".
+data Template { words: List<Text>, slot_place: Size, slot: Slot }
+data Slot { prefix: Text, has_dots: Bool, suffix: Text }
 
-  slot = words_of(pattern).first_where(word => word.contains("#")) else panic("a pattern has a #")
-  wanted = words_of(mark_overflows(pattern, slot, 1))  // It may have rows of asterisks too.
-  for most_columns in 1..=wanted.count(word => word == "*") + 1 {
-    words = words_of(mark_overflows(line, slot, most_columns))
-    for start in 0..words.size {
-      if reading_of(words[start..], wanted) == Reading { figure: none, stops_short: false } {
-        return true
-      }
-    }
+fn Template.new(pattern: Str) -> Template {
+  words = words_of(pattern)
+  for slot_place, word in words {
+    (before, some(suffix)) = word.cut('#') else continue
+    slot = Slot { prefix: before.trim_end_chars("."), has_dots: before.ends_with("."), suffix }
+    return Template { words, slot_place, slot }
   }
 
-  false
+  panic("a pattern has a #")
 }
 
-// Replaces each row of asterisks by a mark, which is set off from its neighbors as the slot expects
-// a figure to be. A long row may be several columns that have run together, and gets one for each.
-fn mark_overflows(line: Str, slot: Str, most_columns: Int) -> Text {
-  (prefix, _) = slot.cut('#')
-  has_dots = prefix.ends_with(".")
-  var mark = if has_dots { ".{overflow_mark}" } else { "{overflow_mark}" }
-  if prefix.trim_end_chars(".").is_empty() { mark.insert(0, " ") }
-  if slot.ends_with("#") { mark.add(" ") }
-
-  var marked = "", rest = line
-  while rest.cut_text("**") is (before, some(after)) {
-    rest = after.trim_start_chars("*")
-    width = 2 + after.size - rest.size
-    marked.add(if has_dots { before.trim_end_chars(".") } else { before })
-    marked.add(mark.repeat((width / narrowest_column).clamp(1, most_columns)))
-  }
-
-  marked + rest
+// Returns the part of the word that's under the #. Dots straight before the # stand for the word's
+// whole run of dots there, so none of those is a decimal point.
+fn Slot.content_of(self, word: Str) -> Str? {
+  var rest = try word.strip_prefix(@prefix)
+  if @has_dots { rest = (try rest.strip_prefix(".")).trim_start_chars(".") }
+  rest.strip_suffix(@suffix)
 }
 
-// A pattern stops short if it counts columns up to its figure, but leaves a later figure out. That
-// one would move under the # unseen, in a row where a whole number ran into its neighbor.
-data Reading {
-  figure: Figure?,  // none for the mark of an overflow
-  stops_short: Bool,
+// A place where a template fits a line's words, whether or not that puts a figure in its slot.
+data Fit {
+  in_slot: Str,
+  skips_asterisks: Bool,  // One of its * words stands for a word that has a row of them.
+  rest_of_word: Str?,     // what it leaves of its last word
+  later_words: [Text],
 }
 
-// Returns none unless the words start with a match for the pattern's.
-fn reading_of(words: [Text], wanted: [Text]) -> Reading? {
-  var figure: Figure? = none, words_used = 0, rest_of_word: Str? = none
-  for expected in wanted {
+// Returns none unless the template fits the first of these words.
+fn Template.fit(self, words: [Text]) -> Fit? {
+  var in_slot: Str = "", skips_asterisks = false, words_used = 0, rest_of_word: Str? = none
+  for place, expected in @words {
     if rest_of_word is none { words_used += 1 }
     word = rest_of_word.take() else try words.get(words_used - 1)
-    if expected.contains("#") {
-      shown = try text_under(expected, word)
-      if shown != overflow_mark { figure = try parse_figure(shown) }
+    if place == @slot_place {
+      in_slot = try @slot.content_of(word)
     } else if expected == "*" {
-      if may_be_several_columns(word) { return none }
+      if has_several_decimal_points(word) { return none }
+      if word.contains("**") { skips_asterisks = true }
     } else if expected != word {
       // What looks like a time is a label and its figure if the pattern says so, as in "ARM 1:125".
       rest_of_word = try (try word.strip_prefix(expected)).strip_prefix(":")
     }
   }
 
-  place = wanted.find_where(word => word.contains("#")) else panic("a pattern has a #")
-  stops_short = wanted[..place].has("*")
-    and ((rest_of_word is some(rest) and is_figure(rest, wanted[place]))
-      or words[words_used..].any(word => is_figure(word, wanted[place])))
-  Reading { figure, stops_short }
+  Fit { in_slot, skips_asterisks, rest_of_word, later_words: words[words_used..] }
 }
 
-// The slot is the pattern's word that has the #, such as "#s". Dots straight before the # stand for
-// the word's whole run of dots there, so none of those is a decimal point.
-fn text_under(slot: Str, word: Str) -> Str? {
-  (prefix, suffix) = slot.cut('#')
-  var rest = try word.strip_prefix(prefix.trim_end_chars("."))
-  if prefix.ends_with(".") { rest = (try rest.strip_prefix(".")).trim_start_chars(".") }
-  rest.strip_suffix(try suffix)
+// A pattern stops short if it counts columns up to its figure, but leaves a later figure out. That
+// one would move under the # unseen, in a row where a whole number ran into its neighbor.
+fn Template.stops_short(self, fit: Fit) -> Bool {
+  @words[..@slot_place].has("*")
+    and ((fit.rest_of_word is some(rest) and is_figure(rest, @slot))
+      or fit.later_words.any(word => is_figure(word, @slot)))
 }
 
-fn is_figure(word: Str, slot: Str) -> Bool {
+fn is_figure(word: Str, slot: Slot) -> Bool {
   parse_figure(word) is not none
-    or (text_under(slot, word) is some(shown) and parse_figure(shown) is not none)
+    or (slot.content_of(word) is some(content) and parse_figure(content) is not none)
 }
 
-// A figure that fills its column, or overflows into asterisks, touches the one before it. Counting
-// the two as one word would put the next column's figure in its place.
-fn may_be_several_columns(word: Str) -> Bool {
-  decimal_points = word.split('.').list()[1..].count(rest => rest.get(0) is some('0'..='9'))
-  decimal_points > 1 or word.contains("**")
+// A figure that fills its column touches the one before it. Counting the two as one word would put
+// the next column's figure in its place.
+fn has_several_decimal_points(word: Str) -> Bool {
+  word.split('.').list()[1..].count(rest => rest.get(0) is some('0'..='9')) > 1
+}
+
+// One column that has overflowed, whatever its width was. It takes three asterisks to keep a slot
+// such as "*#*" from finding one in the middle of two that touch.
+const overflowed_column = "***"
+
+// A column has room for a space and a figure such as 0.9.
+const narrowest_column = 4
+
+// Returns whether the line would match but for asterisks where the figure belongs. Any other line
+// that matches is then likely to be a warning about it.
+fn shows_overflow(line: Str, pattern: Pattern, slot: Slot) -> Bool {
+  is_heading = line.trim_start().starts_with("**")
+  if is_heading or not line.contains("**") { return false }
+
+  template = Template(split_asterisks(pattern, slot, 1))  // It may have rows of asterisks too.
+  for most_columns in 1..=template.words.count(word => word == "*") + 1 {
+    words = words_of(split_asterisks(line, slot, most_columns))
+    for start in 0..words.size {
+      fit = template.fit(words[start..]) else continue
+      if fit.in_slot == overflowed_column and not template.stops_short(fit) { return true }
+    }
+  }
+
+  false
+}
+
+// Rewrites each row of asterisks as the columns that it has room for, since several may have run
+// together. Each is set off from its neighbors as the slot expects a figure to be.
+fn split_asterisks(line: Str, slot: Slot, most_columns: Int) -> Text {
+  var column = ""
+  if slot.prefix.is_empty() { column.add(" ") }
+  if slot.has_dots { column.add(".") }
+  column.add(overflowed_column)
+  if slot.suffix.is_empty() { column.add(" ") }
+
+  var rewritten = "", rest = line
+  while rest.cut_text("**") is (before, some(after)) {
+    rest = after.trim_start_chars("*")
+    width = 2 + after.size - rest.size
+    rewritten.add(if slot.has_dots { before.trim_end_chars(".") } else { before })
+    rewritten.add(column.repeat((width / narrowest_column).clamp(1, most_columns)))
+  }
+
+  rewritten + rest
 }
 
 // In a fixed-width report, a wide figure touches its label, so = and : separate words too. A time
@@ -165,8 +186,8 @@ fn words_of(line: Str) -> List<Text> {
   spaced.words().map(word => word.utf8_lossy())
 }
 
-// Accepts Fortran's forms too, such as .5, 12. and 0.125D+02. A negative number isn't a figure: old
-// models print one to say that they have no answer, and it would beat every real plan.
+// Accepts Fortran's .5, 12. and 0.125D+02 too. A negative number isn't a figure: old models print
+// one to say that they have no answer, and it would beat every real plan.
 fn parse_figure(word: Str) -> Figure? {
   number = try word.replace("D", "E").to_float()
   if number < 0.0 { return none }

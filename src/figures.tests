@@ -203,6 +203,7 @@ test "nor is a line that wouldn't match with a figure in place of its asterisks"
   expect total("DELAY 52 LONGEST *****\nDELAY 3**", ["DELAY #"]) == 52
   expect total("DELAY 52s\nDELAY *****{each("", "h", "secs")}", ["DELAY #s"]) == 52
   expect total("DELAY...52\nMAXDELAY...***", ["DELAY...#"]) == 52
+  expect total("EAST 380 *52*\nEAST 380 ********", ["EAST * *#*"]) == 52
 }
 
 test "a printed figure reads back exactly, however it's set off from its label" (figure: Figure) {
