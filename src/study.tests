@@ -147,6 +147,22 @@ test "without a range, the user's plans have to fill the one cycle" {
     == "also_try plan 1: the greens and gaps add up to {total} s, but the cycle is 60 s"
 }
 
+test "of the starting plan's faults, its cycle is named first, then a green, and then its total" {
+  var sample = Sample { ..range_sample, cycle: each(39, 81) }
+  sample.phases[1].green = 6
+  expect fault_of(sample).starts_with("the cycle is {sample.cycle} s, but")
+  sample.cycle = 60
+  expect fault_of(sample) == "the green of Side is below its min_green"
+}
+
+test "of the faults in a user's plan, a green is named first, then the range, and then the step" {
+  stepped = Sample { ..range_sample, cycle_step: 5 }
+  expect fault_of(Sample { ..each(stepped, Sample {}), also_try: [[7, 6, 6]] })
+    == "also_try plan 1: the green of Side is below its min_green"
+  expect fault_of(Sample { ..stepped, also_try: [[7, 7, 7]] })
+    == "also_try plan 1: the cycle is 36 s, but min_cycle is 40 s"
+}
+
 test "a dialogue that couldn't work is refused" {
   (dialogue, words) = each(
     (
