@@ -38,7 +38,7 @@ pub type History {
   pub readonly front: List<Tradeoff> = [],  // in order of vehicle delay
   tried: Set<List<Seconds>> = Set(),
 }
-  // Every plan has the starting plan's cycle, minimums and gaps.
+  // Every plan has the starting plan's limits and gaps, though its cycle may differ.
   claim every trial in @trials { is_same_junction(trial.plan, @start) }
   // There's always enough budget left to confirm the whole front.
   claim @trials.size + @front.size <= @budget

@@ -89,7 +89,7 @@ pub fn Model.set_green(edit self, phase: Size, green: Seconds) {
     keeps_total(@held, @held_cycle, phase, green, @study)
   }
 
-  claim before Model.play(_, steps) { steps == (old @study).steps_to_set(phase, green) }
+  claim before Model.play(_, steps) { steps == (old @study).steps_to_set_green(phase, green) }
   claim if fails { is_unknown(self) }
   claim if succeeds { Model.play returned _ and @held_cycle == old @held_cycle }
   claim if succeeds {
@@ -98,7 +98,7 @@ pub fn Model.set_green(edit self, phase: Size, green: Seconds) {
     }
   }
 
-  _ = @play(@study.steps_to_set(phase, green))
+  _ = @play(@study.steps_to_set_green(phase, green))
   @held = proof_only(@held.with_item_at(phase, some(green)))
 }
 
@@ -109,12 +109,12 @@ pub fn Model.set_cycle(edit self, cycle: Seconds) {
       and @held.sum(known => known else 0) + @study.start.gaps.sum() <= cycle
   }
 
-  claim before Model.play(_, steps) { steps == (old @study.dialogue).steps_to_set_cycle(cycle) }
+  claim before Model.play(_, steps) { steps == (old @study).steps_to_set_cycle(cycle) }
   claim if fails { is_unknown(self) }
   claim if succeeds { Model.play returned _ and @held_cycle == cycle }
   claim if succeeds and not @study.dialogue.cycle_alters_greens { @held == old @held }
 
-  _ = @play(@study.dialogue.steps_to_set_cycle(cycle))
+  _ = @play(@study.steps_to_set_cycle(cycle))
   @held_cycle = proof_only(some(cycle))
   if @study.dialogue.cycle_alters_greens { @held = proof_only(nothing_held(@held.size)) }
 }

@@ -70,9 +70,9 @@ pub fn Plan.new(
       and result.gaps == gaps
   }
 
+  // This cycle was given, so a fault in it is named before one in the greens that should fill it.
   cycle = cycles.start
-  if cycle < cycles.shortest { fail PlanError.cycle_too_short(cycle) }
-  if cycle > cycles.longest { fail PlanError.cycle_too_long(cycle) }
+  check_cycle(cycle, cycles)
   check_greens(greens, minimums, maximums)
 
   total = total_time(greens, gaps)
@@ -88,13 +88,18 @@ pub fn Plan.with_greens(self, greens: [Seconds]) -> Plan {
       and every phase in 0..greens.size { @minimums[phase] <= greens[phase] <= @maximums[phase] })
   claim if succeeds { result.greens == greens and is_same_junction(result, self) }
 
+  // This cycle comes from the greens, so a fault in those is named first.
   check_greens(greens, @minimums, @maximums)
   cycle = total_time(greens, @gaps)
   if not @cycles.is_range() and cycle != @cycle { fail PlanError.wrong_total(cycle) }
-  if cycle < @cycles.shortest { fail PlanError.cycle_too_short(cycle) }
-  if cycle > @cycles.longest { fail PlanError.cycle_too_long(cycle) }
-  if (cycle - @cycles.start).floor_mod(@cycles.step) != 0 { fail PlanError.cycle_off_step(cycle) }
+  check_cycle(cycle, @cycles)
   Plan { ..self, greens, cycle }
+}
+
+fn check_cycle(cycle: Int, cycles: Cycles) {
+  if cycle < cycles.shortest { fail PlanError.cycle_too_short(cycle) }
+  if cycle > cycles.longest { fail PlanError.cycle_too_long(cycle) }
+  if (cycle - cycles.start).floor_mod(cycles.step) != 0 { fail PlanError.cycle_off_step(cycle) }
 }
 
 fn check_greens(greens: [Seconds], minimums: [Seconds], maximums: [Seconds]) {

@@ -198,29 +198,21 @@ fn describe(fault: PlanError, phases: [PhaseEntry], cycles: Cycles) -> Text {
 
 pub fn Dialogue.types_cycle(self) -> Bool { @set_cycle is some(steps) and not steps.is_empty() }
 
-pub fn Dialogue.steps_to_set_cycle(self, cycle: Seconds) -> List<Step> {
-  steps = @set_cycle else return []
+pub fn Study.steps_to_set_cycle(self, cycle: Seconds) -> List<Step> {
+  filled_in(@dialogue.set_cycle else return [], `{seconds}`, "{cycle}")
+}
+
+pub fn Study.steps_to_set_green(self, phase: Size, green: Seconds) -> List<Step> {
+  steps = filled_in(@dialogue.set_green, `{seconds}`, "{green}")
+  filled_in(steps, `{phase}`, @phases[phase].id)
+}
+
+fn filled_in(steps: [Step], placeholder: Str, value: Str) -> List<Step> {
+  // allow(slow-guard): Checking a line for control characters costs no more than filling it in.
   steps.map(step => Step {
-    line: with_seconds(step.line, cycle),
-    until: step.until.map(question => with_seconds(question, cycle)),
+    line: step.line.replace(placeholder, value),
+    until: step.until.map(question => question.replace(placeholder, value)),
   })
-}
-
-// Returns the steps that set one phase's green.
-pub fn Study.steps_to_set(self, phase: Size, green: Seconds) -> List<Step> {
-  id = @phases[phase].id
-  @dialogue.set_green.map(step => Step {
-    line: filled_in(step.line, id, green),
-    until: step.until.map(question => filled_in(question, id, green)),
-  })
-}
-
-fn filled_in(template: Str, id: Str, green: Seconds) -> Text {
-  with_seconds(template, green).replace(`{phase}`, id)
-}
-
-fn with_seconds(template: Str, seconds: Seconds) -> Text {
-  template.replace(`{seconds}`, "{seconds}")
 }
 
 // Returns the pattern of the green that a report says it used for this phase, if reports say that.

@@ -30,14 +30,14 @@ test "a study gives the starting plan" {
 
 test "the model knows a phase by its id, or else by its number" {
   study = with_side(SamplePhase { ..side_phase, id: "B" }).parsed()
-  expect study.steps_to_set(1, 9)
+  expect study.steps_to_set_green(1, 9)
     == [Step { line: "SET B", until: "SECONDS?" }, Step { line: "9", until: none }]
-  expect study.steps_to_set(2, 9)[0].line == "SET 3"
+  expect study.steps_to_set_green(2, 9)[0].line == "SET 3"
 }
 
 test "a question may name the phase" {
   set_green = asking_for_seconds(`SET {phase}`, `GREEN {phase}?`)
-  expect study_with(SampleDialogue { set_green }).steps_to_set(1, 9)[0].until == "GREEN 2?"
+  expect study_with(SampleDialogue { set_green }).steps_to_set_green(1, 9)[0].until == "GREEN 2?"
 }
 
 test "a question may repeat the seconds" {
@@ -49,20 +49,20 @@ test "a question may repeat the seconds" {
     ],
   })
 
-  expect study.steps_to_set(1, 9)[1].until == "9 S?"
+  expect study.steps_to_set_green(1, 9)[1].until == "9 S?"
 }
 
 test "a question is filled in just as a typed line is" (parts: [u8; 4], green: Seconds) {
   text = parts.map(part => [`{phase}`, `{seconds}`, "X", "?"][part % 4]).join("")
   var dialogue = SampleDialogue {}
   dialogue.set_green.insert(0, step(text, until: text))
-  filled = study_with(dialogue).steps_to_set(1, green)[0]
+  filled = study_with(dialogue).steps_to_set_green(1, green)[0]
   expect filled.until == filled.line and not filled.line.contains("\{")
 }
 
 test "the steps that set the cycle have to type it, and their questions may repeat it" {
   typing = SampleDialogue { set_cycle: [step(`C {seconds}`, until: `{seconds} S?`), step("Y")] }
-  expect study_with(typing).dialogue.steps_to_set_cycle(64)
+  expect study_with(typing).steps_to_set_cycle(64)
     == [Step { line: "C 64", until: "64 S?" }, Step { line: "Y", until: none }]
 
   not_typing = SampleDialogue { set_cycle: [step("C", until: `{seconds} S?`), step("Y")] }
@@ -184,5 +184,5 @@ test "a damaged study is refused or read, without a panic" (position: u16, byte:
   var source = Sample {}.json().into_bytes()
   source[Int(position) % source.size] = byte
   study = Study.parse(source) catch _ { return }
-  for phase in 0..study.phases.size { _ = study.steps_to_set(phase, 10) }
+  for phase in 0..study.phases.size { _ = study.steps_to_set_green(phase, 10) }
 }
