@@ -1,5 +1,5 @@
 #!/bin/sh
-# Runs the README's examples on a real pseudo-terminal.
+# Runs the demo's studies on a real pseudo-terminal.
 set -eu
 demo="$(dirname "$0")/../demo"
 
