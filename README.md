@@ -224,6 +224,12 @@ The *first process* is the one on your command line. A process *listens* if it c
 
 ### Reports that can be misread
 Each of these can get a wrong plan recommended, with exit 0 and no warning. `--show-dialogue` shows what was read.
+- **A flag that only overloaded rows have.** `EAST * # *` reads 1.9 from `EAST 38012345.6 1.9 OVER`, where two columns have run together. No pattern can cover a last word that comes and goes, so list the flag in `refusals` if nothing else prints it.
+- **A space in a figure.** `DELAY #` reads 1 from `DELAY 1 234.5`, and from `DELAY 1: 5`.
+- **A change of unit that the pattern leaves out.** `DELAY #` reads 1 from `DELAY 1 MIN 2 S`. `DELAY # S` would notice.
+- **A refusal that's spaced or encoded differently from the study's phrase.** It has to match byte for byte. `*** ERROR` misses the same words with two spaces between them, and `UNGÜLTIG` misses a model that prints it in Latin-1.
+- **Zeros from a failed run whose message isn't in `refusals`.** If `NOT CONVERGED` is followed by a delay and a wait of 0, that plan beats every real one.
+- **A pattern that's listed twice.** `["DELAY #", "DELAY = #"]` counts the same figure twice.
 - **A row that has already run together, if the pattern is short by as many columns.** `EAST * #` reads 0.9 from `EAST 38012345.6 0.9`. The first trial catches such a pattern, unless the starting plan is refused, its row has run together too, or its later columns hold no figure. Check the pattern against the report's headings.
 - **A row that ends with words that the pattern leaves out.** `EAST * # *` reads 0.9 from `EAST 38012345.6 0.9 SECS`. Cover the whole row, as in `EAST * # * SECS`.
 - **A figure that touches a whole number, if the pattern has no `*` before its `#`.** `EAST #` reads `EAST 38012345.6` as one figure. `EAST # *` would notice.
@@ -238,20 +244,28 @@ These ways of rewriting the screen aren't followed, so a figure that's updated b
 - **Insert mode, invisible text, and the codes that repeat a character, or set or count tab stops.**
 
 ### Limits of the results
-- **Figures that are counted per cycle favor the shortest cycle.** It has fewer arrivals, so its total delay or its count of people waiting looks better even if everyone waits longer. `dials` can't tell which kind it's given.
-- **A model that silently alters a value, or resets them after a run,** is only caught by `green_used` and `cycle_used`, which are checked on every report. A confirmation catches the reset too, but only for a plan that would have been recommended.
+- **Figures that are counted per cycle favor the shortest cycle.** It has fewer arrivals, so its total delay or its count of people waiting looks better even if everyone waits longer. `dials` can't tell which kind it's given, so the results don't warn of it.
+- **A model that silently alters a value, or resets them after a run,** is only caught by `green_used` and `cycle_used`, which are checked on every report. A confirmation catches the reset too, but only for a plan that would have been recommended. Without `green_used`, a green that the model caps gives one plan another's figures, and the only warning is the general one on standard error.
+- **Nothing warns of an unchecked cycle unless the study has a range.** Without `cycle_used`, a model that holds some other cycle still gets plans recommended.
 - **Only the best plans are confirmed.** If the model carries something over from one run to the next, such as its queues, any other plan's figures can be wrong without warning, including those on a "Your plan" line.
 - **A refusal may not be of the plan itself.** It may be of a value that was typed on the way, such as a `min_green` with `checks_total`.
+- **One bad figure that doesn't repeat can lose every recommendation.** Its plan is withheld, and the plans that it had beaten don't take its place, even if there's budget left.
 
 ### Models that are hard to drive
+- **If the starting plan's report can't be read,** as when its delay overflows, `dials` exits with 3, and tries none of the plans in `also_try`.
+- **Old Fortran's `0.520E 02`,** with a blank for the exponent's sign, isn't read as a figure. `0.520E+02` and `0.520D+02` are.
+- **A start that fails isn't retried.** One `LICENCE BUSY` at a restart ends the search, and the results say so.
+- **A model that discards what's typed just after its prompt** can't be driven, since a study has no way to ask for a pause.
 - **A model with no echo** can't be driven if a command begins with its prompt, as `*SET` does with `*`. The prompt is taken for the echo, and the wait runs out of time.
 - **A pause partway through a line** can be taken for a prompt even with `exact_prompts`, as after the first `*` of `*** RESULTS ***` when the prompt is `*`.
 - **A question after a refusal that isn't in `after_refusal`** can cost the whole timeout. If it's the same as `prompt`, it's taken for that.
+- **`quit` steps that leave the model at a question,** such as `PRESS RETURN`, cost the whole timeout in every session, with no message.
 
 ### Limits on unlocking
 A helper that never ends adds up to two seconds to each session, and a trap that takes over 0.75 s may be run twice.
 
 These ways of unlocking can't be served along with the others, so they may leave a lock behind:
+- **One that needs the `quit` steps.** A model that's restarted isn't given them, even if it's waiting at its prompt after one figure that couldn't be read.
 - **One that's still under way when the terminal closes, and can't survive that,** because it fails if it can't print, exits as soon as its input ends, or is stopped by a second SIGHUP. A script that's stuck in another program may only run its trap after the terminal has closed, so the trap mustn't depend on printing, as it would under `set -e`.
 - **One that's still under way at 1 s, and can't survive SIGHUP.** A model that only begins when its input ends may have as little as 0.15 s before that, if it or another of its processes listens.
 - **One that needs a listener not to be signaled,** such as a model or a helper that catches SIGHUP just to exit, and only unlocks at the end of its input.
